@@ -1,0 +1,89 @@
+// Exact fractions that are never negative. They're of any size, since each splitter in a row
+// multiplies the denominator, and forty of them would overflow an Int.
+import big { Nat }
+
+// Always in lowest terms, so `==` compares values.
+pub type Fraction { pub readonly top: Nat, pub readonly bottom: Nat }
+  claim @bottom.value() > 0
+
+pub fn Fraction.new(top: Nat, bottom: Nat) -> Fraction {
+  require not bottom.is_zero()
+  claim result.top.value() * bottom.value() == top.value() * result.bottom.value()
+
+  common = top.gcd(bottom)
+  Fraction { top: divide_exactly(top, common), bottom: divide_exactly(bottom, common) }
+}
+
+pub fn Fraction.whole(number: u64) -> Fraction {
+  Fraction { top: Nat.from_u64(number), bottom: Nat.from_u64(1) }
+}
+
+pub fn Fraction.is_zero(self) -> Bool { @top.is_zero() }
+
+pub fn Fraction.plus(self, other: Fraction) -> Fraction {
+  Fraction(@top.mul(other.bottom).add(other.top.mul(@bottom)), @bottom.mul(other.bottom))
+}
+
+pub fn Fraction.times(self, other: Fraction) -> Fraction {
+  Fraction(@top.mul(other.top), @bottom.mul(other.bottom))
+}
+
+pub fn Fraction.over(self, divisor: Fraction) -> Fraction {
+  require not divisor.is_zero()
+
+  Fraction(@top.mul(divisor.bottom), @bottom.mul(divisor.top))
+}
+
+pub fn Fraction.is_above(self, other: Fraction) -> Bool {
+  claim result == (@top.value() * other.bottom.value() > other.top.value() * @bottom.value())
+
+  @top.mul(other.bottom).compare(other.top.mul(@bottom)) > 0
+}
+
+// Multiplies the fractions by their least common denominator.
+pub fn scale_to_whole(fractions: [Fraction]) -> List<Nat> {
+  var scale = Nat.from_u64(1)
+  for fraction in fractions {
+    scale = scale.mul(divide_exactly(fraction.bottom, scale.gcd(fraction.bottom)))
+  }
+
+  fractions.map(fraction => fraction.top.mul(divide_exactly(scale, fraction.bottom)))
+}
+
+pub fn divide_exactly(number: Nat, divisor: Nat) -> Nat {
+  claim divisor.value() > 0 and result.value() * divisor.value() == number.value()
+
+  division = number.div_rem(divisor) else panic("the divisor is zero")
+  if not division.remainder.is_zero() { panic("the divisor leaves a remainder") }
+  division.quotient
+}
+
+// Reads "60", "7.5" or "2/7".
+pub fn Fraction.parse(text: Str) -> Fraction? {
+  if text.cut('/') is (top, some(below)) {
+    bottom = try parse_digits(below)
+    if bottom.is_zero() { return none }
+    return Fraction(try parse_digits(top), bottom)
+  }
+
+  (whole, after_point) = text.cut('.')
+  places = after_point else ""
+  Fraction(try parse_digits("{whole}{places}"), Nat.from_u64(10).pow(places.size))
+}
+
+fn parse_digits(text: Str) -> Nat? { Nat.parse_decimal(text, max_digits: text.size) }
+
+// Writes "60" or "2/7".
+pub fn Fraction.exact(self) -> Text {
+  if @bottom.to_u64() == 1 { "{@top}" } else { "{@top}/{@bottom}" }
+}
+
+// Writes "52.5" if three decimal places are enough, and otherwise "2/7 (0.285...)". The digits are
+// cut off and never rounded up, so that a safe rate is still safe if they're copied.
+pub fn Fraction.readable(self) -> Text {
+  thousandths = @top.mul(Nat.from_u64(1000)).div_rem(@bottom) else panic("the bottom is zero")
+  digits = "{thousandths.quotient}".pad_start(4, '0')
+  decimal = "{digits[..digits.size - 3]}.{digits[digits.size - 3..]}"
+  if thousandths.remainder.is_zero() { return decimal.without_trailing_zeros() }
+  "{@exact()} ({decimal}...)"
+}
