@@ -1,0 +1,67 @@
+// A network of machines and the belts between them, which only exists if it could be built.
+import ./fraction { Fraction }
+
+pub type Capacity = Fraction where not it.is_zero(), "must be more than 0"
+
+pub table Kind | fewest_out: Int | most_out: Int | most_in: Int? | rule: Str {
+  input        | 1               | 1             | 0             | "an input takes no belt and feeds one"
+  split        | 2               | 3             | 1             | "a splitter takes one belt and feeds two or three"
+  merge        | 1               | 1             | none          | "a merger takes any number of belts and feeds one"
+  output       | 0               | 0             | 1             | "an output takes one belt and feeds none"
+}
+
+pub data Machine { name: Text, kind: Kind }
+
+// The ends are positions in the list of machines. With no capacity, it has the network's.
+pub data Belt { from: Size, to: Size, capacity: Capacity? = none }
+
+pub type Network {
+  pub readonly machines: List<Machine>,
+  pub readonly belts: List<Belt>,
+  pub readonly input: Size,
+  pub capacity: Capacity,
+}
+  claim @input < @machines.size
+  claim every belt in @belts { belt.from < @machines.size and belt.to < @machines.size }
+
+pub type Fault =
+  | no_input
+  | second_input(machine: Size)
+  | belts_out(machine: Size, count: Int)
+  | belts_in(machine: Size, count: Int)
+
+pub fn default_capacity() -> Capacity { Fraction.whole(60) }
+
+pub fn Network.new(
+  take machines: List<Machine>,
+  take belts: List<Belt>,
+  take capacity: Capacity,
+) -> Network {
+  require belts.all(belt => belt.from < machines.size and belt.to < machines.size)
+
+  input = machines.find_where(machine => machine.kind == :input) else fail Fault.no_input
+  var belts_out = List.filled(machines.size, 0), belts_in = List.filled(machines.size, 0)
+  for belt in belts {
+    belts_out[belt.from] += 1
+    belts_in[belt.to] += 1
+  }
+
+  for at, machine in machines {
+    kind = machine.kind
+    if kind == :input and at != input { fail Fault.second_input(at) }
+    if not (kind.fewest_out <= belts_out[at] <= kind.most_out) {
+      fail Fault.belts_out(at, belts_out[at])
+    }
+
+    if kind.most_in is some(most) and belts_in[at] > most { fail Fault.belts_in(at, belts_in[at]) }
+  }
+
+  Network { machines, belts, input, capacity }
+}
+
+// For each machine, the belts that leave it.
+pub fn Network.belts_by_source(self) -> List<List<Belt>> {
+  var leaving = List.filled(@machines.size, List<Belt>())
+  for belt in @belts { leaving[belt.from].push(belt) }
+  leaving
+}

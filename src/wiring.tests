@@ -1,0 +1,61 @@
+const halves = """
+  capacity 15/2
+  input ore -> gate
+  merge gate -> fork @120
+  split fork -> left, right, gate
+  output left
+  output right
+
+  """
+
+// The mistake in the text, as "LINE: MESSAGE".
+fn refusal(text: Str) -> Text {
+  _ = parse(text) catch mistake { return "{mistake.line else 0}: {mistake.message}" }
+  "accepted"
+}
+
+test "writes what it read" { expect write(parse(halves)) == halves }
+
+test "spacing, comments and a byte-order mark don't matter" {
+  text = "\u{feff}# A plain belt\r\n\r\n\toutput süd # the end\r\ninput  a->süd@ 2.5"
+  expect write(parse(text)) == "capacity 60\noutput süd\ninput a -> süd @5/2\n"
+}
+
+test "says which line can't be read" {
+  expect refusal("\na -> b") == "2: expected a line such as 'split fork -> left, right'"
+  expect refusal("fork a -> b") == "1: expected input, split, merge or output, but found 'fork'"
+  expect refusal("split a -> b,") == "1: a name is missing"
+  expect refusal("split a -> b c") == "1: 'b c' isn't a name: use one word, without , @ or >"
+  expect refusal("capacity 1\ncapacity 2") == "2: the capacity is given twice"
+  expect refusal(each("capacity 0", "capacity x", "input a -> b @0", "input a -> b @"))
+    == "1: a capacity is a number above 0, such as 60, 7.5 or 40/3"
+}
+
+test "refuses a network that couldn't be built" {
+  expect refusal("") == "0: the network has no input"
+  expect refusal("input a -> b") == "1: no machine is named 'b'"
+  expect refusal("input a -> b\noutput b\noutput b") == "3: 'b' is already on line 2"
+  expect refusal("input a -> m\ninput b -> m\nmerge m -> m") == "2: there's already an input"
+  expect refusal("input a -> a") == "1: 'a' takes 1 belt, but an input takes no belt and feeds one"
+  expect refusal("input a -> m\nmerge m")
+    == "2: 'm' feeds 0 belts, but a merger takes any number of belts and feeds one"
+  expect refusal("input a -> s\nsplit s -> b, b\noutput b")
+    == "3: 'b' takes 2 belts, but an output takes one belt and feeds none"
+}
+
+test "a splitter takes one belt and feeds two or three" {
+  rule = "but a splitter takes one belt and feeds two or three"
+  around = "input a -> s\nmerge m -> b\noutput b\nsplit s ->"
+  expect refusal("{around} m") == "4: 's' feeds 1 belt, {rule}"
+  expect refusal("{around} m, m") == "accepted"
+  expect refusal("{around} m, m, m") == "accepted"
+  expect refusal("{around} m, m, m, m") == "4: 's' feeds 4 belts, {rule}"
+  expect refusal("{around} m, s") == "4: 's' takes 2 belts, {rule}"
+}
+
+test "damaged text is refused, or else reads back the same" (position: u8, byte: u8) {
+  var bytes = copy halves.bytes
+  bytes[Int(position) % bytes.size] = byte
+  network = parse(bytes.utf8_lossy()) catch _ { return }
+  expect write(parse(write(network))) == write(network)
+}
