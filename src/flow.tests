@@ -1,0 +1,73 @@
+import ./samples { Stations, network_of }
+import ./wiring
+
+const halves = "input a -> m\nmerge m -> s\nsplit s -> b, c, m\noutput b\noutput c"
+
+fn belt_shares(text: Str) -> List<Text> {
+  flow = solve(wiring.parse(text))
+  flow.network.belts.map(belt => flow.share_on(belt).exact())
+}
+
+test "a belt's load counts the goods that come round again" {
+  expect belt_shares(halves) == ["1", "3/2", "1/2", "1/2", "1/2"]
+  expect belt_shares("input a -> m\nmerge m -> s\nsplit s -> m, m, b\noutput b")
+    == ["1", "3", "1", "1", "1"]
+}
+
+test "machines that nothing feeds carry nothing" {
+  expect belt_shares("input a -> m\nmerge m -> b\noutput b\nsplit s -> m, t\nmerge t -> t")
+    == ["1", "1", "0", "0", "0"]
+}
+
+test "loads stay exact far beyond an Int" {
+  var text = "input a -> m\nmerge m -> s0\noutput s70\n"
+  for at in 0..70 { text.add("split s{at} -> s{at + 1}, m\n") }
+  expect belt_shares(text)[1] == "1180591620717411303424"  // 2 to the power 70
+}
+
+test "the check refuses loads that aren't steady" {
+  network = wiring.parse(halves)
+  trap_of = traps.find(network)
+  expect checked(network, trap_of, [2, 3, 1, 0, 0].map(n => Nat.from_u64(u64(n)))) is not none
+
+  wrong = each([3, 3, 1, 0, 0], [2, 3, 2, 0, 0], [2, 2, 1, 0, 0], [0, 0, 0, 0, 0])
+  expect checked(network, trap_of, wrong.map(n => Nat.from_u64(u64(n)))) is none
+}
+
+// Follows one unit of goods for 2^30 moves, by doubling the number of moves each round, and returns
+// how much passed through each machine.
+fn followed(network: Network) -> List<F64> {
+  size = network.machines.size
+  var moves = List.filled(size, List.filled(size, 0.0))
+  for belt in network.belts {
+    moves[belt.from][belt.to] += 1.0 / F64(network.belts.count(other => other.from == belt.from))
+  }
+
+  var passed = List.filled_by(size, at => if at == network.input { 1.0 } else { 0.0 })
+  for _ in 0..30 {
+    for at, later in moved(passed, moves) { passed[at] += later }
+    moves = moves.map(row => moved(row, moves))
+  }
+
+  passed
+}
+
+fn moved(amounts: [F64], moves: [List<F64>]) -> List<F64> {
+  var after = List.filled(amounts.size, 0.0)
+  for from, row in moves {
+    for to, part in row { after[to] += amounts[from] * part }
+  }
+
+  after
+}
+
+test "the loads match what following the goods finds" (stations: Stations) {
+  network = network_of(stations)
+  flow = solve(network)
+  for at, passed in followed(network) {
+    if flow.trap_of[at] is not none { continue }
+    share = flow.share_into(at)
+    solved = share.top.to_integer().divide_to_float(share.bottom.to_integer()) else panic("too big")
+    expect (solved - passed).abs() <= passed * 1e-9
+  }
+}
