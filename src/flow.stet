@@ -100,3 +100,103 @@ fn belt_totals(network: Network, sent: [Nat]) -> (List<Nat>, List<Nat>) {
 pub fn Flow.share_on(self, belt: Belt) -> Fraction { Fraction(@sent[belt.from], @supply) }
 
 pub fn Flow.share_into(self, machine: Size) -> Fraction { Fraction(@received[machine], @supply) }
+
+// A trap that goods reach, and the share of the input that ends in it.
+pub data Jam { machines: List<Size>, share: Fraction }
+
+pub fn Flow.jams(self) -> List<Jam> {
+  claim result.is_empty()
+    == every at, trap in @trap_of { trap is none or @received[at].value() == 0 }
+
+  var taken = Map<Size, Nat>()
+  for at, trap in @trap_of {
+    invariant (taken.size == 0)
+      == every earlier in 0..at { @trap_of[earlier] is none or @received[earlier].value() == 0 }
+
+    if trap is some(number) and not @received[at].is_zero() {
+      taken[number] = (taken.get(number) else Nat.zero()).add(@received[at])
+    }
+  }
+
+  var members = List.filled(@trap_of.size, List<Size>())
+  for at, trap in @trap_of {
+    if trap is some(number) { members[number].push(at) }
+  }
+
+  taken.entry_list()
+    .map(trap => Jam { machines: members[trap.key], share: Fraction(trap.value, @supply) })
+}
+
+spec fn Flow.delivered(self) -> Int {
+  range_list(0, @received.size).sum(at => {
+    if @network.machines[at].kind == :output { @received[at].value() } else { 0 }
+  })
+}
+
+spec fn Flow.stuck(self) -> Int {
+  range_list(0, @received.size)
+    .sum(at => if @trap_of[at] is none { 0 } else { @received[at].value() })
+}
+
+// No goods appear or vanish. Each belt leaves one machine and arrives at one, so when the machines'
+// equations are added up, the belts cancel.
+pub proof fn goods_are_conserved(flow: Flow) {
+  claim flow.delivered() + flow.stuck() == flow.supply.value()
+
+  belts = flow.network.belts
+  machines = range_list(0, flow.received.size)
+  belts_cancel(belts, flow.sent, flow.received.size)
+  sum_of_one(flow.received.size, flow.network.input, flow.supply.value())
+  prove machines.sum(at => flow.received[at].value())
+    == machines.sum(at => arriving(belts, flow.sent, at)) + flow.supply.value()
+  prove machines.sum(at => flow.received[at].value())
+    == machines.sum(at => leaving(belts, flow.sent, at)) + flow.delivered() + flow.stuck()
+}
+
+pub proof fn outputs_add_up_without_a_jam(flow: Flow) {
+  claim if flow.jams() returns jams and jams.is_empty() { flow.delivered() == flow.supply.value() }
+
+  goods_are_conserved(flow)
+}
+
+proof fn belts_cancel(belts: [Belt], sent: [Nat], count: Int) {
+  require every belt in belts { belt.from < count and belt.to < count }
+  claim range_list(0, count).sum(at => arriving(belts, sent, at))
+    == range_list(0, count).sum(at => leaving(belts, sent, at))
+
+  prove every belt in belts {
+    range_list(0, count).sum(at => if belt.to == at { carried(belt, sent) } else { 0 })
+      == carried(belt, sent)
+  } by {
+    sum_of_one(count, belt.to, carried(belt, sent))
+  }
+
+  prove every belt in belts {
+    range_list(0, count).sum(at => if belt.from == at { carried(belt, sent) } else { 0 })
+      == carried(belt, sent)
+  } by {
+    sum_of_one(count, belt.from, carried(belt, sent))
+  }
+
+  sum_by_rows_or_columns(
+    range_list(0, count),
+    belts,
+    (at, belt) => if belt.to == at { carried(belt, sent) } else { 0 },
+    at => arriving(belts, sent, at),
+    belt => carried(belt, sent),
+  )
+  sum_by_rows_or_columns(
+    range_list(0, count),
+    belts,
+    (at, belt) => if belt.from == at { carried(belt, sent) } else { 0 },
+    at => leaving(belts, sent, at),
+    belt => carried(belt, sent),
+  )
+}
+
+proof fn sum_of_one(count: Int, place: Int, amount: Int) {
+  claim range_list(0, count).sum(at => if place == at { amount } else { 0 })
+    == if 0 <= place < count { amount } else { 0 }
+
+  if count > 0 { sum_of_one(count - 1, place, amount) }
+}

@@ -1,4 +1,4 @@
-import ./samples { Stations, network_of }
+import ./samples { Stations, network_of, reached_from }
 import ./wiring
 
 const halves = "input a -> m\nmerge m -> s\nsplit s -> b, c, m\noutput b\noutput c"
@@ -70,4 +70,39 @@ test "the loads match what following the goods finds" (stations: Stations) {
     solved = share.top.to_integer().divide_to_float(share.bottom.to_integer()) else panic("too big")
     expect (solved - passed).abs() <= passed * 1e-9
   }
+}
+
+test "each jam is listed with its machines and its share of the input" {
+  flow = solve(wiring.parse("""
+    input a -> s
+    split s -> b, m, t
+    output b
+    merge m -> n
+    merge n -> m
+    split t -> n, alone
+    merge alone -> alone
+    merge unfed -> unfed
+    """))
+
+  expect flow.jams().map(jam => "{jam.machines} {jam.share.exact()}") == ["[3, 4] 1/2", "[6] 1/6"]
+}
+
+test "there's a jam just when goods can get to where no output can be reached" (
+  stations: Stations,
+) {
+  network = network_of(stations)
+  is_dead_end = reached_from(network, network.input).any(at => {
+    reached_from(network, at).all(next => network.machines[next].kind != :output)
+  })
+
+  flow = solve(network)
+  expect flow.jams().is_empty() != is_dead_end
+
+  var total = Fraction.whole(0)
+  for jam in flow.jams() { total = total.plus(jam.share) }
+  for at, machine in network.machines {
+    if machine.kind == :output { total = total.plus(flow.share_into(at)) }
+  }
+
+  expect total == Fraction.whole(1)
 }
