@@ -65,3 +65,5 @@ pub fn Network.belts_by_source(self) -> List<List<Belt>> {
   for belt in @belts { leaving[belt.from].push(belt) }
   leaving
 }
+
+pub fn Network.capacity_of(self, belt: Belt) -> Capacity { belt.capacity else @capacity }
