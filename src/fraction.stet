@@ -71,6 +71,15 @@ pub fn Fraction.parse(text: Str) -> Fraction? {
   Fraction(try parse_digits("{whole}{places}"), Nat.from_u64(10).pow(places.size))
 }
 
+pub Fraction is Shown {
+  fn text(self) -> Text { @exact() }
+}
+
+pub Fraction is FromText {
+  misfit = "must be a number such as 60, 7.5 or 40/3"
+  fn read(text: Str) -> Fraction? { Fraction.parse(text) }
+}
+
 fn parse_digits(text: Str) -> Nat? { Nat.parse_decimal(text, max_digits: text.size) }
 
 // Writes "60" or "2/7".

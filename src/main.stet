@@ -2,36 +2,53 @@
 import cli
 import io
 import system
+import ./flow { Flow, solve }
+import ./fraction { Fraction }
+import ./network { Capacity }
+import ./report
 import ./wiring
 
 // Checks networks of conveyor belts, splitters and mergers.
-data Options { command: Command }
+data Options {
+  rate: Fraction?,      // show the loads at this input rate, in place of the highest safe one
+  capacity: Capacity?,  // what a belt can carry, unless it has its own capacity (default: 60)
+  command: Command,
+}
 
 type Command =
   | check(file: cli.FileOrDash)  // check the network in a file, or - for standard input
 
-Options is cli.Cli { command as "COMMAND" }
+Options is cli.Cli {
+  rate as "-r --rate RATE", capacity as "-c --capacity RATE", command as "COMMAND"
+}
 
+const jam_or_overload: u8 = 1
 const bad_input: u8 = 2
 const lost_output: u8 = 3
 
 fn main() -> u8 {
   options = cli.read<Options>("conveyor") catch e { return cli.report(e) }
   match options.command {
-    :check(file) => check(file)
+    :check(file) => check(file, options)
   }
 }
 
-fn check(file: cli.FileOrDash) -> u8 {
+fn check(file: cli.FileOrDash, options: Options) -> u8 {
   reader = io.reader_or_stdin(file.path()) catch e { return complain(bad_input, "{e}") }
   bytes = reader.read_all() catch e { return complain(bad_input, "{e}") }
   text = bytes.utf8() else return complain(bad_input, "the network isn't UTF-8 text")
-  network = wiring.parse(text) catch mistake {
+  var network = wiring.parse(text) catch mistake {
     place = if mistake.line is some(line) { "line {line}: " } else { "" }
     return complain(bad_input, "{place}{mistake.message}")
   }
 
-  print(wiring.write(network), 0)
+  if options.capacity is some(capacity) { network.capacity = capacity }
+  print_report(solve(network), options)
+}
+
+fn print_report(flow: Flow, options: Options) -> u8 {
+  found = report.describe(flow, options.rate)
+  print(found.text, if found.is_sound { 0 } else { jam_or_overload })
 }
 
 fn print(text: Str, exit_code: u8) -> u8 {

@@ -11,6 +11,32 @@ const halves = """
 
   """
 
+const halves_report = """
+  Wiring
+    capacity 60
+    input ore -> gate
+    merge gate -> fork
+    split fork -> left, right, gate
+    output left
+    output right
+
+  Belts at an input rate of 40
+    belt           share of input  load  capacity
+    ore -> gate    1               40    60
+    gate -> fork   3/2             60    60        full
+    fork -> left   1/2             20    60
+    fork -> right  1/2             20    60
+    fork -> gate   1/2             20    60
+
+  Outputs
+    output  share of input  rate
+    left    1/2             20
+    right   1/2             20
+
+  Highest safe input rate: 40, limited by gate -> fork.
+
+  """
+
 fn with_tool(scene: fn()) {
   scenarios.run(main, autostart: false, files: [("halves", halves)], scene)
 }
@@ -21,7 +47,7 @@ fn refused(message: Str) -> CommandResult {
 
 test "check reads a file or standard input" with scenarios {
   with_tool(() => {
-    expect run_command("check halves") == CommandResult { stdout: halves }
+    expect run_command("check halves") == CommandResult { stdout: halves_report }
     expect run_command("check -", input: halves) == run_command("check halves")
   })
 }
@@ -34,5 +60,69 @@ test "check refuses what it can't read" with scenarios {
     expect run_command("check -", input: "") == refused("the network has no input")
     expect run_command("check -", input: "input a -> b")
       == refused("line 1: no machine is named 'b'")
+  })
+}
+
+test "a rate that every belt could carry alone still overloads a loop" with scenarios {
+  with_tool(() => {
+    expect run_command("check halves --rate 40") == CommandResult { stdout: halves_report }
+
+    over = run_command("check halves --rate 40.1")
+    expect over.exit_code == 1
+    expect over.stdout.contains("  gate -> fork   3/2             60.15  60        OVERLOADED\n")
+    expect over.stdout.ends_with("""
+        right   1/2             20.05
+
+      Overload: gate -> fork needs to carry 60.15, but its capacity is 60.
+      Highest safe input rate: 40, limited by gate -> fork.
+
+      """)
+  })
+}
+
+test "--capacity replaces the network's, but not a belt's own" with scenarios {
+  with_tool(() => {
+    expect run_command("check halves -c 10").stdout.contains("safe input rate: 20/3 (6.666...),")
+    expect run_command("check - -c 10", input: "input a -> b @99\noutput b").stdout
+      .contains("safe input rate: 99,")
+  })
+}
+
+test "refuses a rate or a capacity that makes no sense" with scenarios {
+  with_tool(() => {
+    result = run_command("check halves {each("-c 0", "-c x", "-r -1", "-r 1/0")}")
+    expect result.exit_code == 2 and result.stdout == "" and result.stderr.contains("must be")
+  })
+}
+
+test "a jam is reported, and no rate is safe" with scenarios {
+  network = "input a -> s\nsplit s -> b, m\noutput b\nmerge m -> n\nmerge n -> m"
+  with_tool(() => {
+    result = run_command("check -", input: network)
+    expect result.exit_code == 1
+    expect result.stdout.ends_with("""
+      Belts
+        belt    share of input
+        a -> s  1
+        s -> b  1/2
+        s -> m  1/2
+        m -> n  jammed
+        n -> m  jammed
+
+      Outputs
+        output  share of input
+        b       1/2
+
+      Jam: the loop through m, n takes in 1/2 of the input and can never release it.
+      No input rate is safe, because of the jam.
+
+      """)
+  })
+}
+
+test "a closed loop that nothing feeds isn't a jam" with scenarios {
+  with_tool(() => {
+    result = run_command("check -", input: "input a -> b\noutput b\nmerge m -> m")
+    expect result.exit_code == 0 and result.stdout.contains("  m -> m  0               0     60\n")
   })
 }

@@ -1,0 +1,110 @@
+// Describes a solved network: its wiring, its loads, and whether it's safe.
+import unicode
+import ./capacity { Strain, safe_rate, strain }
+import ./flow { Flow, Jam }
+import ./fraction { Fraction }
+import ./network { Belt, Network }
+import ./wiring
+
+// A network is sound if it has no jam, and no overloaded belt at the rate that was asked for.
+pub data Report { text: Text, is_sound: Bool }
+
+// Loads are shown at the rate that was asked for, or else at the highest safe one. With neither,
+// there are only shares.
+pub fn describe(flow: Flow, asked_rate: Fraction?) -> Report {
+  safe = safe_rate(flow)
+  rate = asked_rate else safe
+  at_rate = if rate is some(shown) { " at an input rate of {shown.readable()}" } else { "" }
+  var text = section("Wiring", wiring.write(flow.network))
+  text.add(section("Belts{at_rate}", belt_table(flow, rate)))
+  if flow.network.machines.any(machine => machine.kind == :output) {
+    text.add(section("Outputs", output_table(flow, rate)))
+  }
+
+  var problems = flow.jams().map(jam => jam_line(flow.network, jam))
+  if rate is some(shown) {
+    for belt in belts_with(:overloaded, flow, shown) {
+      problems.push(overload_line(flow, belt, shown))
+    }
+  }
+
+  for problem in problems { text.add("{problem}\n") }
+  text.add("{safe_rate_line(flow, safe)}\n")
+  Report { text, is_sound: problems.is_empty() }
+}
+
+fn section(title: Str, body: Str) -> Text {
+  var text = "{title}\n"
+  for line in body.lines() { text.add("  {line}\n") }
+  text + "\n"
+}
+
+fn belt_table(flow: Flow, rate: Fraction?) -> Text {
+  jammed = Set.of(flow.jams().flat_map(jam => jam.machines))
+  var rows: List<List<Text>> = [["belt", "share of input"]]
+  if rate is not none { rows[0].append(["load", "capacity"]) }
+  for belt in flow.network.belts {
+    var row: List<Text> = [belt_name(flow.network, belt)]
+    if jammed.has(belt.from) {
+      row.push("jammed")
+    } else {
+      share = flow.share_on(belt)
+      row.push(share.exact())
+      if rate is some(shown) {
+        row.append([share.times(shown).readable(), flow.network.capacity_of(belt).readable()])
+        if remark(strain(flow, belt, shown)) is some(word) { row.push(word) }
+      }
+    }
+
+    rows.push(row)
+  }
+
+  unicode.format_table(rows, [])
+}
+
+table remark(level: Strain) -> Str? {
+  :within     => none
+  :full       => "full"
+  :overloaded => "OVERLOADED"
+}
+
+fn output_table(flow: Flow, rate: Fraction?) -> Text {
+  var rows: List<List<Text>> = [["output", "share of input"]]
+  if rate is not none { rows[0].push("rate") }
+  for at, machine in flow.network.machines {
+    if machine.kind != :output { continue }
+    share = flow.share_into(at)
+    var row: List<Text> = [machine.name, share.exact()]
+    if rate is some(shown) { row.push(share.times(shown).readable()) }
+    rows.push(row)
+  }
+
+  unicode.format_table(rows, [])
+}
+
+fn jam_line(network: Network, jam: Jam) -> Text {
+  names = jam.machines.map(at => network.machines[at].name).join(", ")
+  portion = if jam.share == Fraction.whole(1) { "all" } else { jam.share.exact() }
+  "Jam: the loop through {names} takes in {portion} of the input and can never release it."
+}
+
+fn overload_line(flow: Flow, belt: Belt, rate: Fraction) -> Text {
+  name = belt_name(flow.network, belt)
+  load = flow.share_on(belt).times(rate).readable()
+  capacity = flow.network.capacity_of(belt).readable()
+  "Overload: {name} needs to carry {load}, but its capacity is {capacity}."
+}
+
+fn safe_rate_line(flow: Flow, safe: Fraction?) -> Text {
+  rate = safe else return "No input rate is safe, because of the jam."
+  full = belts_with(:full, flow, rate).map(belt => belt_name(flow.network, belt))
+  "Highest safe input rate: {rate.readable()}, limited by {full.join(", ")}."
+}
+
+fn belts_with(level: Strain, flow: Flow, rate: Fraction) -> List<Belt> {
+  flow.network.belts.filter(belt => strain(flow, belt, rate) == level)
+}
+
+fn belt_name(network: Network, belt: Belt) -> Text {
+  "{network.machines[belt.from].name} -> {network.machines[belt.to].name}"
+}
