@@ -67,3 +67,15 @@ pub fn Network.belts_by_source(self) -> List<List<Belt>> {
 }
 
 pub fn Network.capacity_of(self, belt: Belt) -> Capacity { belt.capacity else @capacity }
+
+// The positions of the machines of one kind, in order.
+pub fn Network.all_of(self, kind: Kind) -> List<Size> {
+  claim result == range_list(0, @machines.size).filter(at => @machines[at].kind == kind)
+
+  var found = List<Size>()
+  for at, machine in @machines {
+    if machine.kind == kind { found.push(at) }
+  }
+
+  found
+}
