@@ -2,13 +2,15 @@
 import cli
 import io
 import system
-import ./flow { Flow, solve }
+import ./construct
+import ./flow { solve }
 import ./fraction { Fraction }
-import ./network { Capacity }
-import ./report
+import ./network { Capacity, default_capacity }
+import ./ratio
+import ./report { Report }
 import ./wiring
 
-// Checks networks of conveyor belts, splitters and mergers.
+// Builds networks of splitters that divide a belt in an exact ratio, and finds overloads and jams.
 data Options {
   rate: Fraction?,      // show the loads at this input rate, in place of the highest safe one
   capacity: Capacity?,  // what a belt can carry, unless it has its own capacity (default: 60)
@@ -16,7 +18,15 @@ data Options {
 }
 
 type Command =
+  // build a network for a ratio such as 2:5 or 1:2:4, or a share such as 2/7
+  | build(ratio: Text, Build)
   | check(file: cli.FileOrDash)  // check the network in a file, or - for standard input
+
+data Build {
+  wiring: Bool,  // print only the wiring, which check can read
+}
+
+Build is cli.Cli { wiring as "-w --wiring" }
 
 Options is cli.Cli {
   rate as "-r --rate RATE", capacity as "-c --capacity RATE", command as "COMMAND"
@@ -29,8 +39,20 @@ const lost_output: u8 = 3
 fn main() -> u8 {
   options = cli.read<Options>("conveyor") catch e { return cli.report(e) }
   match options.command {
+    :build(target, how) => build(target, how, options)
     :check(file) => check(file, options)
   }
+}
+
+fn build(target: Str, how: Build, options: Options) -> u8 {
+  if how.wiring and options.rate is not none {
+    return complain(bad_input, "--wiring prints no loads, so it can't be used with --rate")
+  }
+
+  wanted = ratio.parse(target) catch problem { return complain(bad_input, problem.message) }
+  design = construct.build(wanted, options.capacity else default_capacity())
+  if how.wiring { return print(wiring.write(design.flow.network), 0) }
+  print_report(report.describe_design(wanted, design, options.rate))
 }
 
 fn check(file: cli.FileOrDash, options: Options) -> u8 {
@@ -43,11 +65,10 @@ fn check(file: cli.FileOrDash, options: Options) -> u8 {
   }
 
   if options.capacity is some(capacity) { network.capacity = capacity }
-  print_report(solve(network), options)
+  print_report(report.describe(solve(network), options.rate))
 }
 
-fn print_report(flow: Flow, options: Options) -> u8 {
-  found = report.describe(flow, options.rate)
+fn print_report(found: Report) -> u8 {
   print(found.text, if found.is_sound { 0 } else { jam_or_overload })
 }
 

@@ -126,3 +126,82 @@ test "a closed loop that nothing feeds isn't a jam" with scenarios {
     expect result.exit_code == 0 and result.stdout.contains("  m -> m  0               0     60\n")
   })
 }
+
+const two_sevenths = """
+  Ratio 2:5, with 3 splitters and 2 mergers.
+  The tree sends 1 of its 8 equal parts back to the entrance.
+
+  Wiring
+    capacity 60
+    input in -> entrance
+    merge entrance -> s1
+    split s1 -> s2, m2
+    split s2 -> s3, out1
+    split s3 -> entrance, m2
+    merge m2 -> out2
+    output out1
+    output out2
+
+  Belts at an input rate of 52.5
+    belt            share of input  load  capacity
+    in -> entrance  1               52.5  60
+    entrance -> s1  8/7             60    60        full
+    s1 -> s2        4/7             30    60
+    s1 -> m2        4/7             30    60
+    s2 -> s3        2/7             15    60
+    s2 -> out1      2/7             15    60
+    s3 -> entrance  1/7             7.5   60
+    s3 -> m2        1/7             7.5   60
+    m2 -> out2      5/7             37.5  60
+
+  Outputs
+    output  share of input  rate
+    out1    2/7             15
+    out2    5/7             37.5
+
+  Highest safe input rate: 52.5, limited by entrance -> s1.
+
+  """
+
+test "build prints the wiring, the loads and the safe rate" with scenarios {
+  with_tool(() => {
+    expect run_command("build {each("2/7", "2:5", "1:2.5")}")
+      == CommandResult { stdout: two_sevenths }
+  })
+}
+
+test "build loops nothing back if the tree has no spare parts" with scenarios {
+  with_tool(() => {
+    result = run_command("build 1:1:1 --rate 60")
+    expect result.exit_code == 0
+    expect result.stdout.starts_with(
+      "Ratio 1:1:1, with 1 splitter and 0 mergers.\nNothing loops back.\n"
+    )
+  })
+}
+
+test "build reports an overload" with scenarios {
+  with_tool(() => {
+    result = run_command("build 2/7 --rate 60")
+    expect result.exit_code == 1
+    expect result.stdout.contains("Overload: entrance -> s1 needs to carry 480/7 (68.571...), but")
+  })
+}
+
+test "check agrees with build about the wiring that build prints" with scenarios {
+  with_tool(() => {
+    saved = run_command("build 3:4:6 --capacity 7.5 --wiring").stdout
+    checked = run_command("check -", input: saved)
+    expect checked.exit_code == 0 and checked.stdout.contains("safe input rate: 195/32 (6.093...),")
+    expect run_command("build 3:4:6 --capacity 7.5").stdout.ends_with(checked.stdout)
+  })
+}
+
+test "build refuses what it can't do" with scenarios {
+  with_tool(() => {
+    expect run_command("build 0:0")
+      == refused("at least one part of the ratio has to be more than 0")
+    expect run_command("build 2:5 --wiring --rate 1")
+      == refused("--wiring prints no loads, so it can't be used with --rate")
+  })
+}

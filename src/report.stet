@@ -1,9 +1,11 @@
 // Describes a solved network: its wiring, its loads, and whether it's safe.
 import unicode
 import ./capacity { Strain, safe_rate, strain }
+import ./construct { Design }
 import ./flow { Flow, Jam }
 import ./fraction { Fraction }
 import ./network { Belt, Network }
+import ./ratio { Ratio }
 import ./wiring
 
 // A network is sound if it has no jam, and no overloaded belt at the rate that was asked for.
@@ -31,6 +33,23 @@ pub fn describe(flow: Flow, asked_rate: Fraction?) -> Report {
   for problem in problems { text.add("{problem}\n") }
   text.add("{safe_rate_line(flow, safe)}\n")
   Report { text, is_sound: problems.is_empty() }
+}
+
+pub fn describe_design(ratio: Ratio, design: Design, asked_rate: Fraction?) -> Report {
+  Design { tree, flow } = design
+  splitters = flow.network.all_of(:split).size.with_noun("splitter", "splitters")
+  mergers = flow.network.all_of(:merge).size.with_noun("merger", "mergers")
+  loop_back = if tree.spare.is_zero() {
+    "Nothing loops back."
+  } else {
+    "The tree sends {tree.spare} of its {tree.parts} equal parts back to the entrance."
+  }
+
+  report = describe(flow, asked_rate)
+  Report {
+    ..report,
+    text: "Ratio {ratio}, with {splitters} and {mergers}.\n{loop_back}\n\n{report.text}",
+  }
 }
 
 fn section(title: Str, body: Str) -> Text {
