@@ -1,0 +1,52 @@
+#!/bin/sh
+# Runs the built program, $PROGRAM, through real pipes and on large inputs.
+set -eu
+
+# Runs a command, saves what it prints in the file out, and checks its exit code.
+expect_exit() {
+  expected=$1
+  shift
+  code=0
+  "$@" > out 2> err || code=$?
+  [ "$code" = "$expected" ] || { echo "expected exit $expected, got $code: $(cat err)"; exit 1; }
+}
+
+expect_line() {
+  grep -qE -- "$1" out || { echo "no line matches '$1'; it ends: $(tail -n 3 out)"; exit 1; }
+}
+
+"$PROGRAM" build 2/7 --wiring | expect_exit 1 "$PROGRAM" check - --rate 53
+expect_line '^Highest safe input rate: 52.5, limited by entrance -> s1.$'
+
+# A report that couldn't be written isn't a success.
+if [ -w /dev/full ]; then
+  expect_exit 3 sh -c '"$PROGRAM" build 2/7 > /dev/full'
+fi
+
+# A share with 300 digits.
+digits=$(printf '%0299d7' 1 | tr 0 3)
+expect_exit 0 "$PROGRAM" build "1/$digits"
+expect_line "^  out1 +1/$digits "
+
+# 2,000 outputs, in the ratio 1:2:3 and so on.
+expect_exit 0 "$PROGRAM" build "$(seq -s : 1 2000)"
+expect_line '^  out2000 +2/2001 '
+
+# A ring of 100,000 mergers, with no way out.
+awk 'BEGIN {
+  print "input in -> m0"
+  for (i = 0; i < 100000; i++) print "merge m" i " -> m" (i + 1) % 100000
+}' > ring
+expect_exit 1 "$PROGRAM" check ring
+expect_line 'm99999 takes in all of the input and can never release it.$'
+
+# 300 splitters that feed one another in a tangle, with one way out.
+awk 'BEGIN {
+  print "input in -> m0\nmerge m300 -> out\noutput out"
+  for (i = 0; i < 300; i++) {
+    print "merge m" i " -> s" i
+    print "split s" i " -> m" i + 1 ", m" (i * 37 + 11) % 300 ", m" (i * 101 + 7) % 300
+  }
+}' > tangle
+expect_exit 0 "$PROGRAM" check tangle
+expect_line '^  out +1 '
