@@ -83,7 +83,6 @@ fn belt_totals(network: Network, sent: [Nat]) -> (List<Nat>, List<Nat>) {
 
   var into = List.filled(sent.size, Nat.zero()), out_of = List.filled(sent.size, Nat.zero())
   for done, belt in network.belts {
-    invariant into.size == sent.size and out_of.size == sent.size
     invariant every at, total in into { total.value() == arriving(network.belts[..done], sent, at) }
     invariant every at, total in out_of {
       total.value() == leaving(network.belts[..done], sent, at)
