@@ -18,3 +18,19 @@ SPEC.md is a short brief. These are the choices made where it's silent.
 5. At the highest safe rate no belt is overloaded, and at any higher rate one is.
 6. I'm told of a jam when a loop takes goods in and can never release them, and only then.
 7. The wiring that's printed is the network that was solved, and I can enter it again.
+
+## Other rules
+- The tree's number of equal parts is the smallest product of twos and threes that's at least the
+  ratio's total, so the safe rate is always more than half a belt's capacity.
+- All the splitters in a row of the tree are alike, and the rows are ordered to need the fewest. A
+  network that mixes them, or that isn't a tree, can sometimes do with fewer.
+- A branch with one destination isn't split, and all the belts for one output meet in one merger.
+- A part of 0 gets an output with no belt. A ratio of all zeros, or a lone share above 1, is refused.
+- A belt that's exactly at its capacity is full, and isn't overloaded.
+- Loads are what the belts would have to carry. Goods backing up behind an overload or a jam, and
+  spilling into a splitter's other belts, aren't modeled.
+- Machines that nothing feeds are allowed, and carry 0. A closed loop of them isn't a jam.
+- A jam lists only the closed loop, and not the machines that lead to it.
+- A rate that needs more than three decimal places is shown as a fraction, beside a decimal that's
+  cut off and never rounded up. So a safe rate is still safe if its decimal is copied.
+- A machine's name is one word without `,`, `@`, `>` or `#`, and its case matters.
