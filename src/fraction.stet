@@ -6,9 +6,14 @@ import big { Nat }
 pub type Fraction { pub readonly top: Nat, pub readonly bottom: Nat }
   claim @bottom.value() > 0
 
+// Whether this is the same number as top / bottom.
+pub spec fn Fraction.equals(self, top: Int, bottom: Int) -> Bool {
+  bottom > 0 and @top.value() * bottom == top * @bottom.value()
+}
+
 pub fn Fraction.new(top: Nat, bottom: Nat) -> Fraction {
   require not bottom.is_zero()
-  claim result.top.value() * bottom.value() == top.value() * result.bottom.value()
+  claim result.equals(top.value(), bottom.value())
 
   common = top.gcd(bottom)
   Fraction { top: divide_exactly(top, common), bottom: divide_exactly(bottom, common) }
@@ -40,8 +45,18 @@ pub fn Fraction.is_above(self, other: Fraction) -> Bool {
   @top.mul(other.bottom).compare(other.top.mul(@bottom)) > 0
 }
 
+// Whether the amounts are the fractions, all multiplied by one number that's above 0.
+pub spec fn is_scaled(fractions: [Fraction], amounts: [Nat]) -> Bool {
+  amounts.size == fractions.size and any scale: Nat {
+    scale.value() > 0
+      and every at, fraction in fractions { fraction.equals(amounts[at].value(), scale.value()) }
+  }
+}
+
 // Multiplies the fractions by their least common denominator.
 pub fn scale_to_whole(fractions: [Fraction]) -> List<Nat> {
+  claim is_scaled(fractions, result)
+
   var scale = Nat.from_u64(1)
   for fraction in fractions {
     scale = scale.mul(divide_exactly(fraction.bottom, scale.gcd(fraction.bottom)))

@@ -25,3 +25,51 @@ test "reading a ratio keeps its proportions" (first: u16, others: List<u16>) {
     expect part.to_integer().mul_int(asked.sum()) == ratio.total.to_integer().mul_int(asked[at])
   }
 }
+
+// A number as it's typed. The decimals have two places.
+type Typed = whole(u8) | decimal(u8, Hundredths) | fraction(u8, Bottom)
+type Hundredths = u8 where it < 100
+type Bottom = u8 where it > 0
+type TypedRatio = List<Typed> where 2 <= it.size <= 5
+
+data Amount { text: Text, top: Int, bottom: Int }
+
+fn amount_of(number: Typed) -> Amount {
+  match number {
+    :whole(top) => Amount { text: "{top}", top, bottom: 1 }
+    :decimal(units, hundredths) => Amount {
+      text: "{units}.{Int(hundredths).zero_pad(2)}",
+      top: Int(units) * 100 + hundredths,
+      bottom: 100,
+    }
+    :fraction(top, bottom) => Amount { text: "{top}/{bottom}", top, bottom }
+  }
+}
+
+fn lowest_terms(numbers: [Int]) -> Text {
+  var common = 0
+  for number in numbers { common = common.gcd(number) }
+  numbers.map(number => "{number / common}").join(":")
+}
+
+test "whole numbers, decimals and fractions can be mixed" (numbers: TypedRatio) {
+  amounts = numbers.map(number => amount_of(number))
+  text = amounts.map(amount => amount.text).join(":")
+  if amounts.all(amount => amount.top == 0) {
+    expect parse(text) fails :all_zero
+    return
+  }
+
+  var scale = 1
+  for amount in amounts { scale *= amount.bottom }
+  expect "{parse(text)}" == lowest_terms(amounts.map(amount => amount.top * scale / amount.bottom))
+}
+
+test "any lone share up to 1 is set against the rest" (number: Typed) {
+  share = amount_of(number)
+  if share.top > share.bottom {
+    expect parse(share.text) fails :above_one
+  } else {
+    expect "{parse(share.text)}" == lowest_terms([share.top, share.bottom - share.top])
+  }
+}
