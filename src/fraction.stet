@@ -73,8 +73,22 @@ pub fn divide_exactly(number: Nat, divisor: Nat) -> Nat {
   division.quotient
 }
 
+// Whether the text is this number, written as "60", "7.5" or "2/7".
+pub spec fn Fraction.is_written_as(self, text: [u8]) -> Bool {
+  if text.cut('/') is (top, some(bottom)) {
+    return @equals(value_of_digits(top, 10), value_of_digits(bottom, 10))
+  }
+
+  (whole, after_point) = text.cut('.')
+  places = after_point else []
+  unit = big.power(10, places.size)
+  @equals(value_of_digits(whole, 10) * unit + value_of_digits(places, 10), unit)
+}
+
 // Reads "60", "7.5" or "2/7".
 pub fn Fraction.parse(text: Str) -> Fraction? {
+  claim if result is some(number) { number.is_written_as(text) }
+
   if text.cut('/') is (top, some(below)) {
     bottom = try parse_digits(below)
     if bottom.is_zero() { return none }
@@ -83,6 +97,7 @@ pub fn Fraction.parse(text: Str) -> Fraction? {
 
   (whole, after_point) = text.cut('.')
   places = after_point else ""
+  proof digits_join(whole, places)
   Fraction(try parse_digits("{whole}{places}"), Nat.from_u64(10).pow(places.size))
 }
 
@@ -99,6 +114,10 @@ fn parse_digits(text: Str) -> Nat? { Nat.parse_decimal(text, max_digits: text.si
 
 // Writes "60" or "2/7".
 pub fn Fraction.exact(self) -> Text {
+  claim @is_written_as(result)
+
+  proof decimal_back(@top.value())
+  proof decimal_back(@bottom.value())
   if @bottom.to_u64() == 1 { "{@top}" } else { "{@top}/{@bottom}" }
 }
 
@@ -110,4 +129,11 @@ pub fn Fraction.readable(self) -> Text {
   decimal = "{digits[..digits.size - 3]}.{digits[digits.size - 3..]}"
   if thousandths.remainder.is_zero() { return decimal.without_trailing_zeros() }
   "{@exact()} ({decimal}...)"
+}
+
+proof fn digits_join(high: [u8], low: [u8]) {
+  claim value_of_digits(high + low, 10)
+    == value_of_digits(high, 10) * big.power(10, low.size) + value_of_digits(low, 10)
+
+  if low.size > 0 { digits_join(high, low[..low.size - 1]) }
 }

@@ -38,3 +38,14 @@ test "scales by the least common denominator" {
   scaled = scale_to_whole([number("1/4"), number("5/6"), number("0"), number("2")])
   expect scaled.map(part => "{part}") == ["3", "10", "0", "24"]
 }
+
+test "a decimal that's copied is never above the number" (top: u32, bottom: Small) {
+  exact = number("{top}/{bottom}")
+  shown = exact.readable()
+  thousandths = Int(top) * 1000 / bottom
+  if Int(top) * 1000 % bottom == 0 {
+    expect number(shown) == exact and not shown.has('/')
+  } else {
+    expect shown == "{exact.exact()} ({thousandths / 1000}.{(thousandths % 1000).zero_pad(3)}...)"
+  }
+}

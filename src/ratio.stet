@@ -11,8 +11,20 @@ pub table Problem | message: Str {
   all_zero        | "at least one part of the ratio has to be more than 0"
 }
 
+// Whether the ratio stands for the numbers that are between the text's colons.
+pub spec fn Ratio.is_written_as(self, text: [u8]) -> Bool {
+  any numbers: List<Fraction> {
+    are_written_as(numbers, text.parts(':')) and @stands_for(numbers)
+  }
+}
+
+spec fn are_written_as(numbers: [Fraction], pieces: [[u8]]) -> Bool {
+  numbers.size == pieces.size
+    and every at, number in numbers { number.is_written_as(pieces[at].trim()) }
+}
+
 // A lone number is the first part's share of the total, and the second part is the rest.
-pub spec fn Ratio.stands_for(self, numbers: [Fraction]) -> Bool {
+spec fn Ratio.stands_for(self, numbers: [Fraction]) -> Bool {
   if numbers is [share] {
     @parts.size == 2 and share.equals(@parts[0].value(), @total.value())
   } else {
@@ -32,8 +44,12 @@ spec fn is_in_proportion(parts: [Nat], numbers: [Fraction]) -> Bool {
 
 // Reads "2:5" or "1:1.5:1/3". A lone number is a share, so "2/7" means 2/7 and the rest, or 2:5.
 pub fn parse(text: Str) -> Ratio {
+  claim if succeeds { result.is_written_as(text) }
+
   var numbers = List<Fraction>()
-  for piece in text.split(':') {
+  for done, piece in text.split(':').list() {
+    invariant are_written_as(numbers, text.bytes.parts(':')[..done])
+
     numbers.push(Fraction.parse(piece.trim()) else fail Problem.unreadable)
   }
 
