@@ -158,6 +158,24 @@ pub proof fn outputs_add_up_without_a_jam(flow: Flow) {
   goods_are_conserved(flow)
 }
 
+// A splitter that isn't in a trap puts a half of what it receives on each of two belts, or a third
+// on each of three.
+pub proof fn splitters_divide_evenly(flow: Flow, splitter: Size) {
+  require splitter < flow.network.machines.size
+  require flow.network.machines[splitter].kind == :split, flow.trap_of[splitter] is none
+
+  spec ways = flow.network.belts.count(belt => belt.from == splitter)
+  claim 2 <= ways <= 3 and flow.sent[splitter].value() * ways == flow.received[splitter].value()
+
+  belts_are_alike(flow.network.belts, flow.sent, splitter)
+}
+
+proof fn belts_are_alike(belts: [Belt], sent: [Nat], machine: Size) {
+  require machine < sent.size
+  claim leaving(belts, sent, machine)
+    == sent[machine].value() * belts.count(belt => belt.from == machine)
+}
+
 proof fn belts_cancel(belts: [Belt], sent: [Nat], count: Int) {
   require every belt in belts { belt.from < count and belt.to < count }
   claim range_list(0, count).sum(at => arriving(belts, sent, at))

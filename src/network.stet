@@ -23,6 +23,21 @@ pub type Network {
 }
   claim @input < @machines.size
   claim every belt in @belts { belt.from < @machines.size and belt.to < @machines.size }
+  // There's just one input.
+  claim every at, machine in @machines { (machine.kind == :input) == (at == @input) }
+  claim every at, machine in @machines { has_right_belts(machine.kind, @belts, at) }
+
+// This states the rules apart from Kind's table, so that a slip in the table can't be proved.
+pub spec fn has_right_belts(kind: Kind, belts: [Belt], machine: Int) -> Bool {
+  takes = belts.count(belt => belt.to == machine)
+  feeds = belts.count(belt => belt.from == machine)
+  match kind {
+    :input => takes == 0 and feeds == 1
+    :split => takes <= 1 and 2 <= feeds <= 3
+    :merge => feeds == 1
+    :output => takes <= 1 and feeds == 0
+  }
+}
 
 pub type Fault =
   | no_input
@@ -38,10 +53,19 @@ pub fn Network.new(
   take capacity: Capacity,
 ) -> Network {
   require belts.all(belt => belt.from < machines.size and belt.to < machines.size)
+  claim succeeds
+    == (machines.count(machine => machine.kind == :input) == 1
+      and every at, machine in machines { has_right_belts(machine.kind, belts, at) })
+  claim if succeeds {
+    result.machines == machines and result.belts == belts and result.capacity == capacity
+  }
 
   input = machines.find_where(machine => machine.kind == :input) else fail Fault.no_input
   var belts_out = List.filled(machines.size, 0), belts_in = List.filled(machines.size, 0)
-  for belt in belts {
+  for done, belt in belts {
+    invariant every at, count in belts_out { count == belts[..done].count(each => each.from == at) }
+    invariant every at, count in belts_in { count == belts[..done].count(each => each.to == at) }
+
     belts_out[belt.from] += 1
     belts_in[belt.to] += 1
   }

@@ -37,6 +37,12 @@ test "refuses a network that couldn't be built" {
   expect refusal("input a -> b\noutput b\noutput b") == "3: 'b' is already on line 2"
   expect refusal("input a -> m\ninput b -> m\nmerge m -> m") == "2: there's already an input"
   expect refusal("input a -> a") == "1: 'a' takes 1 belt, but an input takes no belt and feeds one"
+  expect refusal("input a -> m, m\nmerge m -> m")
+    == "1: 'a' feeds 2 belts, but an input takes no belt and feeds one"
+  expect refusal("input a -> b\noutput b -> c\noutput c")
+    == "2: 'b' feeds 1 belt, but an output takes one belt and feeds none"
+  expect refusal("input a -> m\nmerge m -> m, m")
+    == "2: 'm' feeds 2 belts, but a merger takes any number of belts and feeds one"
   expect refusal("input a -> m\nmerge m")
     == "2: 'm' feeds 0 belts, but a merger takes any number of belts and feeds one"
   expect refusal("input a -> s\nsplit s -> b, b\noutput b")
