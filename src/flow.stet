@@ -96,9 +96,34 @@ fn belt_totals(network: Network, sent: [Nat]) -> (List<Nat>, List<Nat>) {
 }
 
 // A belt's load as a share of the input rate. It can be above 1 in a loop.
-pub fn Flow.share_on(self, belt: Belt) -> Fraction { Fraction(@sent[belt.from], @supply) }
+pub fn Flow.share_on(self, belt: Belt) -> Fraction {
+  claim result.equals(@sent[belt.from].value(), @supply.value())
 
-pub fn Flow.share_into(self, machine: Size) -> Fraction { Fraction(@received[machine], @supply) }
+  Fraction(@sent[belt.from], @supply)
+}
+
+pub fn Flow.share_into(self, machine: Size) -> Fraction {
+  claim result.equals(@received[machine].value(), @supply.value())
+
+  Fraction(@received[machine], @supply)
+}
+
+pub fn Flow.load_on(self, belt: Belt, rate: Fraction) -> Fraction {
+  claim @is_at_rate(result, @sent[belt.from], rate)
+
+  @share_on(belt).times(rate)
+}
+
+pub fn Flow.rate_into(self, machine: Size, rate: Fraction) -> Fraction {
+  claim @is_at_rate(result, @received[machine], rate)
+
+  @share_into(machine).times(rate)
+}
+
+// Whether `number` is what one of the flow's amounts comes to at this input rate.
+pub spec fn Flow.is_at_rate(self, number: Fraction, amount: Nat, rate: Fraction) -> Bool {
+  number.equals(amount.value() * rate.top.value(), @supply.value() * rate.bottom.value())
+}
 
 // A trap that goods reach, and the share of the input that ends in it.
 pub data Jam { machines: List<Size>, share: Fraction }

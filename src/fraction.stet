@@ -30,6 +30,8 @@ pub fn Fraction.plus(self, other: Fraction) -> Fraction {
 }
 
 pub fn Fraction.times(self, other: Fraction) -> Fraction {
+  claim result.equals(@top.value() * other.top.value(), @bottom.value() * other.bottom.value())
+
   Fraction(@top.mul(other.top), @bottom.mul(other.bottom))
 }
 

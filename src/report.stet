@@ -1,4 +1,5 @@
 // Describes a solved network: its wiring, its loads, and whether it's safe.
+import big { Nat }
 import unicode
 import ./capacity { Strain, safe_rate, strain }
 import ./construct { Design }
@@ -63,22 +64,40 @@ fn belt_table(flow: Flow, rate: Fraction?) -> Text {
   var rows: List<List<Text>> = [["belt", "share of input"]]
   if rate is not none { rows[0].append(["load", "capacity"]) }
   for belt in flow.network.belts {
-    var row: List<Text> = [belt_name(flow.network, belt)]
-    if jammed.has(belt.from) {
-      row.push("jammed")
+    cells: List<Text> = if jammed.has(belt.from) {
+      ["jammed"]
     } else {
-      share = flow.share_on(belt)
-      row.push(share.exact())
-      if rate is some(shown) {
-        row.append([share.times(shown).readable(), flow.network.capacity_of(belt).readable()])
-        if remark(strain(flow, belt, shown)) is some(word) { row.push(word) }
-      }
+      belt_cells(flow, belt, rate)
     }
 
-    rows.push(row)
+    rows.push([belt_name(flow.network, belt)] + cells)
   }
 
   unicode.format_table(rows, [])
+}
+
+// A belt's share, and with a rate, its load, its capacity and any remark.
+fn belt_cells(flow: Flow, belt: Belt, rate: Fraction?) -> List<Text> {
+  claim shows_share(result[0], flow, flow.sent[belt.from])
+  claim if rate is some(shown) {
+    any load: Fraction {
+      flow.is_at_rate(load, flow.sent[belt.from], shown) and result[1] == load.readable()
+    }
+  }
+
+  var cells: List<Text> = [flow.share_on(belt).exact()]
+  if rate is some(shown) {
+    cells.append([flow.load_on(belt, shown).readable(), flow.network.capacity_of(belt).readable()])
+    if remark(strain(flow, belt, shown)) is some(word) { cells.push(word) }
+  }
+
+  cells
+}
+
+spec fn shows_share(cell: [u8], flow: Flow, amount: Nat) -> Bool {
+  any share: Fraction {
+    share.equals(amount.value(), flow.supply.value()) and share.is_written_as(cell)
+  }
 }
 
 table remark(level: Strain) -> Str? {
@@ -91,14 +110,24 @@ fn output_table(flow: Flow, rate: Fraction?) -> Text {
   var rows: List<List<Text>> = [["output", "share of input"]]
   if rate is not none { rows[0].push("rate") }
   for at, machine in flow.network.machines {
-    if machine.kind != :output { continue }
-    share = flow.share_into(at)
-    var row: List<Text> = [machine.name, share.exact()]
-    if rate is some(shown) { row.push(share.times(shown).readable()) }
-    rows.push(row)
+    if machine.kind == :output { rows.push([machine.name] + output_cells(flow, at, rate)) }
   }
 
   unicode.format_table(rows, [])
+}
+
+// An output's share, and with a rate, how fast goods reach it.
+fn output_cells(flow: Flow, output: Size, rate: Fraction?) -> List<Text> {
+  claim shows_share(result[0], flow, flow.received[output])
+  claim if rate is some(shown) {
+    any delivery: Fraction {
+      flow.is_at_rate(delivery, flow.received[output], shown) and result[1] == delivery.readable()
+    }
+  }
+
+  var cells: List<Text> = [flow.share_into(output).exact()]
+  if rate is some(shown) { cells.push(flow.rate_into(output, shown).readable()) }
+  cells
 }
 
 fn jam_line(network: Network, jam: Jam) -> Text {
@@ -109,7 +138,7 @@ fn jam_line(network: Network, jam: Jam) -> Text {
 
 fn overload_line(flow: Flow, belt: Belt, rate: Fraction) -> Text {
   name = belt_name(flow.network, belt)
-  load = flow.share_on(belt).times(rate).readable()
+  load = flow.load_on(belt, rate).readable()
   capacity = flow.network.capacity_of(belt).readable()
   "Overload: {name} needs to carry {load}, but its capacity is {capacity}."
 }
