@@ -3,13 +3,20 @@ import ./flow { Flow }
 import ./fraction { Fraction }
 import ./network { Belt }
 
-// Whether rate * sent / supply is above the belt's capacity, with the denominators multiplied out.
-spec fn overloads(flow: Flow, belt: Belt, rate: Fraction) -> Bool {
+// The belt's load, which is rate * sent / supply, less its capacity. The denominators are
+// multiplied out, so only the sign has a meaning.
+spec fn excess(flow: Flow, belt: Belt, rate: Fraction) -> Int {
   most = if belt.capacity is some(own) { own } else { flow.network.capacity }
-  belt.from < flow.sent.size
-    and rate.top.value() * flow.sent[belt.from].value() * most.bottom.value()
-      > most.top.value() * flow.supply.value() * rate.bottom.value()
+  sent = if belt.from < flow.sent.size { flow.sent[belt.from].value() } else { 0 }
+  rate.top.value() * sent * most.bottom.value()
+    - most.top.value() * flow.supply.value() * rate.bottom.value()
 }
+
+pub spec fn overloads(flow: Flow, belt: Belt, rate: Fraction) -> Bool {
+  excess(flow, belt, rate) > 0
+}
+
+pub spec fn fills(flow: Flow, belt: Belt, rate: Fraction) -> Bool { excess(flow, belt, rate) == 0 }
 
 spec fn is_higher(rate: Fraction, other: Fraction) -> Bool {
   rate.top.value() * other.bottom.value() > other.top.value() * rate.bottom.value()
@@ -19,9 +26,22 @@ pub type Strain = within | full | overloaded
 
 pub fn strain(flow: Flow, belt: Belt, rate: Fraction) -> Strain {
   claim (result == :overloaded) == overloads(flow, belt, rate)
+  claim (result == :full) == fills(flow, belt, rate)
 
   most = rate_that_fills(flow, belt) else return :within
-  if rate.is_above(most) { :overloaded } else if rate == most { :full } else { :within }
+  if rate.is_above(most) { :overloaded } else if most.is_above(rate) { :within } else { :full }
+}
+
+pub fn overloaded_belts(flow: Flow, rate: Fraction) -> List<Belt> {
+  claim result == flow.network.belts.filter(belt => overloads(flow, belt, rate))
+
+  flow.network.belts.filter(belt => strain(flow, belt, rate) == :overloaded)
+}
+
+pub fn full_belts(flow: Flow, rate: Fraction) -> List<Belt> {
+  claim result == flow.network.belts.filter(belt => fills(flow, belt, rate))
+
+  flow.network.belts.filter(belt => strain(flow, belt, rate) == :full)
 }
 
 // Returns none for a jammed network, since a jam fills up at any rate.
@@ -33,12 +53,21 @@ pub fn safe_rate(flow: Flow) -> Fraction? {
     }
   }
 
+  // There's always a belt to name as the limit.
+  claim if result is some(safe) {
+    any belt in flow.network.belts { fills(flow, belt, safe) }
+  }
+
   if not flow.jams().is_empty() { return none }
   var lowest: Fraction? = none
   for done, belt in flow.network.belts {
     invariant every rate: Fraction {
       (lowest is some(safe) and is_higher(rate, safe))
         == any earlier in flow.network.belts[..done] { overloads(flow, earlier, rate) }
+    }
+
+    invariant if lowest is some(safe) {
+      any earlier in flow.network.belts[..done] { fills(flow, earlier, safe) }
     }
 
     most = rate_that_fills(flow, belt) else continue
@@ -54,6 +83,11 @@ fn rate_that_fills(flow: Flow, belt: Belt) -> Fraction? {
     overloads(flow, belt, rate) == (result is some(most) and is_higher(rate, most))
   }
 
+  claim every rate: Fraction {
+    fills(flow, belt, rate)
+      == (result is some(most) and not is_higher(rate, most) and not is_higher(most, rate))
+  }
+
   sent = flow.sent[belt.from]
   if sent.is_zero() { return none }
   capacity = flow.network.capacity_of(belt)
@@ -64,6 +98,8 @@ fn lower(a: Fraction, b: Fraction) -> Fraction {
   claim every rate: Fraction {
     is_higher(rate, result) == (is_higher(rate, a) or is_higher(rate, b))
   }
+
+  claim result == a or result == b
 
   if a.is_above(b) { b } else { a }
 }

@@ -1,7 +1,7 @@
 // Describes a solved network: its wiring, its loads, and whether it's safe.
 import big { Nat }
 import unicode
-import ./capacity { Strain, safe_rate, strain }
+import ./capacity { Strain, full_belts, overloaded_belts, safe_rate, strain }
 import ./construct { Design }
 import ./flow { Flow, Jam }
 import ./fraction { Fraction }
@@ -26,9 +26,7 @@ pub fn describe(flow: Flow, asked_rate: Fraction?) -> Report {
 
   var problems = flow.jams().map(jam => jam_line(flow.network, jam))
   if rate is some(shown) {
-    for belt in belts_with(:overloaded, flow, shown) {
-      problems.push(overload_line(flow, belt, shown))
-    }
+    for belt in overloaded_belts(flow, shown) { problems.push(overload_line(flow, belt, shown)) }
   }
 
   for problem in problems { text.add("{problem}\n") }
@@ -145,12 +143,8 @@ fn overload_line(flow: Flow, belt: Belt, rate: Fraction) -> Text {
 
 fn safe_rate_line(flow: Flow, safe: Fraction?) -> Text {
   rate = safe else return "No input rate is safe, because of the jam."
-  full = belts_with(:full, flow, rate).map(belt => belt_name(flow.network, belt))
+  full = full_belts(flow, rate).map(belt => belt_name(flow.network, belt))
   "Highest safe input rate: {rate.readable()}, limited by {full.join(", ")}."
-}
-
-fn belts_with(level: Strain, flow: Flow, rate: Fraction) -> List<Belt> {
-  flow.network.belts.filter(belt => strain(flow, belt, rate) == level)
 }
 
 fn belt_name(network: Network, belt: Belt) -> Text {

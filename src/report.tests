@@ -45,3 +45,56 @@ test "the printed loads balance at every machine" (stations: Stations, sevenths:
     }
   }
 }
+
+// The rest of each line that starts like this.
+fn lines_after(report: Str, start: Str) -> List<Text> {
+  report.lines().filter_map(line => line.strip_prefix(start).map(rest => "{rest}"))
+}
+
+test "the remarks and the overloads follow from the printed loads" (
+  stations: Stations,
+  sevenths: u16,
+) {
+  network = network_of(stations)
+  found = describe(solve(network), rate_of(sevenths))
+  var overloads = List<Text>()
+  for at, row in rows_of(found.text, "Belts") {
+    [name, _, load, capacity, ..] = row else continue
+    expect number(capacity) == (network.belts[at].capacity else network.capacity)
+    if number(load).is_above(number(capacity)) {
+      expect row[4..] == ["OVERLOADED"]
+      overloads.push("{name} needs to carry {load}, but its capacity is {capacity}.")
+    } else {
+      expect row[4..].join(" ") == if load == capacity { "full" } else { "" }
+    }
+  }
+
+  expect lines_after(found.text, "Overload: ") == overloads
+  expect found.is_sound == (overloads.is_empty() and lines_after(found.text, "Jam: ").is_empty())
+}
+
+test "the safe rate is limited by just the belts that it fills" (
+  stations: Stations,
+  sevenths: u16,
+) {
+  flow = solve(network_of(stations))
+  text = describe(flow, none).text
+  [rate] = lines_after(text, "Belts at an input rate of ") else {
+    expect text.ends_with("can never release it.\nNo input rate is safe, because of the jam.\n")
+    return
+  }
+
+  belts = rows_of(text, "Belts")
+  expect belts.all(row => not number(row[2]).is_above(number(row[3])))
+  full = belts.filter(row => row[2] == row[3]).map(row => row[0])
+  expect full.size > 0
+
+  // The rate that's asked for changes the loads, but not the limit.
+  last_line = "\nHighest safe input rate: {rate}, limited by {full.join(", ")}.\n"
+  expect text.ends_with(last_line) and describe(flow, rate_of(sevenths)).text.ends_with(last_line)
+}
+
+test "belts that tie are all named as the limit" {
+  network = wiring.parse("input a -> s\nsplit s -> b @30, c @31\noutput b\noutput c")
+  expect describe(solve(network), none).text.ends_with("rate: 60, limited by a -> s, s -> b.\n")
+}
