@@ -46,7 +46,7 @@ pub fn full_belts(flow: Flow, rate: Fraction) -> List<Belt> {
 
 // Returns none for a jammed network, since a jam fills up at any rate.
 pub fn safe_rate(flow: Flow) -> Fraction? {
-  claim (result is not none) == flow.jams().is_empty()
+  claim (result is none) == flow.is_jammed()
   claim if result is some(safe) {
     every rate: Fraction {
       is_higher(rate, safe) == any belt in flow.network.belts { overloads(flow, belt, rate) }

@@ -9,7 +9,7 @@ import ./tree { Tree, plan }
 pub data Design { tree: Tree, flow: Flow }
 
 // There's an output for each part of the ratio, in order, and it gets part / total of the input.
-spec fn has_shares(flow: Flow, ratio: Ratio) -> Bool {
+pub spec fn has_shares(flow: Flow, ratio: Ratio) -> Bool {
   outputs =
     range_list(0, flow.received.size).filter(at => flow.network.machines[at].kind == :output)
   outputs.size == ratio.parts.size and every nth, output in outputs {
@@ -18,8 +18,14 @@ spec fn has_shares(flow: Flow, ratio: Ratio) -> Bool {
   }
 }
 
+// Every belt can carry just this much.
+pub spec fn has_capacity(network: Network, capacity: Capacity) -> Bool {
+  network.capacity == capacity and every belt in network.belts { belt.capacity is none }
+}
+
 pub fn build(ratio: Ratio, capacity: Capacity) -> Design {
   claim has_shares(result.flow, ratio)
+  claim has_capacity(result.flow.network, capacity)
 
   tree = plan(ratio)
   flow = solve(wire(ratio, tree, capacity))
@@ -42,6 +48,7 @@ fn delivers(flow: Flow, ratio: Ratio) -> Bool {
 
 // A network that's being wired. A belt that leads nowhere yet is known by the machine it leaves.
 type Draft { machines: List<Machine> = [], belts: List<Belt> = [] }
+  claim every belt in @belts { belt.capacity is none }
 
 fn Draft.add(edit self, kind: Kind, name: Text, sources: [Size]) -> Size {
   to = @machines.size
@@ -55,6 +62,8 @@ fn Draft.connect(edit self, sources: [Size], to: Size) {
 }
 
 fn wire(ratio: Ratio, tree: Tree, capacity: Capacity) -> Network {
+  claim has_capacity(result, capacity)
+
   var draft = Draft {}
   input = draft.add(:input, "in", [])
   entrance = if tree.spare.is_zero() { input } else { draft.add(:merge, "entrance", [input]) }

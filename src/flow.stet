@@ -128,9 +128,12 @@ pub spec fn Flow.is_at_rate(self, number: Fraction, amount: Nat, rate: Fraction)
 // A trap that goods reach, and the share of the input that ends in it.
 pub data Jam { machines: List<Size>, share: Fraction }
 
+pub spec fn Flow.is_jammed(self) -> Bool {
+  any at, trap in @trap_of { trap is not none and @received[at].value() > 0 }
+}
+
 pub fn Flow.jams(self) -> List<Jam> {
-  claim result.is_empty()
-    == every at, trap in @trap_of { trap is none or @received[at].value() == 0 }
+  claim result.is_empty() == not @is_jammed()
 
   var taken = Map<Size, Nat>()
   for at, trap in @trap_of {
@@ -178,7 +181,7 @@ pub proof fn goods_are_conserved(flow: Flow) {
 }
 
 pub proof fn outputs_add_up_without_a_jam(flow: Flow) {
-  claim if flow.jams() returns jams and jams.is_empty() { flow.delivered() == flow.supply.value() }
+  claim if not flow.is_jammed() { flow.delivered() == flow.supply.value() }
 
   goods_are_conserved(flow)
 }

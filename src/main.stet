@@ -3,10 +3,10 @@ import cli
 import io
 import system
 import ./construct
-import ./flow { solve }
+import ./flow { Flow, solve }
 import ./fraction { Fraction }
 import ./network { Capacity, default_capacity }
-import ./ratio
+import ./ratio { Ratio }
 import ./report { Report }
 import ./wiring
 
@@ -37,6 +37,27 @@ const bad_input: u8 = 2
 const lost_output: u8 = 3
 
 fn main() -> u8 {
+  // Once there's a report, the exit code says whether there's a jam or an overload.
+  claim every report.describe(flow, rate) returned _ {
+    result == if io.with_stdout failed _ { 3 } else if report.is_sound(flow, rate) { 0 } else { 1 }
+  }
+
+  // A report is for the rate that was typed.
+  claim before report.describe(_, rate) {
+    last cli.read<Options> returned options and rate == options.rate
+  }
+
+  // Each command gets what was typed.
+  claim before build(target, how, given) {
+    last cli.read<Options> returned options
+      and given == options
+      and options.command is :build(typed, flags)
+      and target == typed
+      and how == flags
+  }
+
+  claim before check(_, given) { last cli.read<Options> returned options and given == options }
+
   options = cli.read<Options>("conveyor") catch e { return cli.report(e) }
   match options.command {
     :build(target, how) => build(target, how, options)
@@ -44,7 +65,26 @@ fn main() -> u8 {
   }
 }
 
+spec fn is_as_asked(flow: Flow, target: Str, given: Capacity?) -> Bool {
+  capacity = flow.network.capacity
+  is_right_capacity = if given is some(typed) { capacity == typed } else { capacity.equals(60, 1) }
+  is_right_capacity and construct.has_capacity(flow.network, capacity) and any wanted: Ratio {
+    wanted.is_written_as(target) and construct.has_shares(flow, wanted)
+  }
+}
+
 fn build(target: Str, how: Build, options: Options) -> u8 {
+  // The network that's described or written is for the ratio and the capacity that were typed.
+  claim before report.describe(flow, _) { is_as_asked(flow, target, options.capacity) }
+  claim before wiring.write(network) {
+    last construct.build returned design
+      and identical(network, design.flow.network)
+      and is_as_asked(design.flow, target, options.capacity)
+  }
+
+  // Without a report, 0 only means that the wiring was asked for, and 1 never comes.
+  claim result == 2 or report.describe called or (how.wiring and result != 1)
+
   if how.wiring and options.rate is not none {
     return complain(bad_input, "--wiring prints no loads, so it can't be used with --rate")
   }
@@ -56,6 +96,17 @@ fn build(target: Str, how: Build, options: Options) -> u8 {
 }
 
 fn check(file: cli.FileOrDash, options: Options) -> u8 {
+  // The network that's described is the one that was read, but for any --capacity.
+  claim before report.describe(flow, _) {
+    last wiring.parse returned given
+      and flow.network.machines == given.machines
+      and flow.network.belts == given.belts
+      and flow.network.capacity == (options.capacity else given.capacity)
+  }
+
+  // No network passes without a report.
+  claim result == 2 or report.describe called
+
   reader = io.reader_or_stdin(file.path()) catch e { return complain(bad_input, "{e}") }
   bytes = reader.read_all() catch e { return complain(bad_input, "{e}") }
   text = bytes.utf8() else return complain(bad_input, "the network isn't UTF-8 text")

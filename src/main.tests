@@ -120,6 +120,20 @@ test "a jam is reported, and no rate is safe" with scenarios {
   })
 }
 
+test "a jam is a failure at any rate, even one that overloads nothing" with scenarios {
+  with_tool(() => {
+    result = run_command("check - --rate {each(0, 1)}", input: "input a -> m\nmerge m -> m")
+    expect result.exit_code == 1
+    expect result.stdout.ends_with("""
+        m -> m  jammed
+
+      Jam: the loop through m takes in all of the input and can never release it.
+      No input rate is safe, because of the jam.
+
+      """)
+  })
+}
+
 test "a closed loop that nothing feeds isn't a jam" with scenarios {
   with_tool(() => {
     result = run_command("check -", input: "input a -> b\noutput b\nmerge m -> m")
@@ -194,6 +208,15 @@ test "check agrees with build about the wiring that build prints" with scenarios
     checked = run_command("check -", input: saved)
     expect checked.exit_code == 0 and checked.stdout.contains("safe input rate: 195/32 (6.093...),")
     expect run_command("build 3:4:6 --capacity 7.5").stdout.ends_with(checked.stdout)
+  })
+}
+
+test "build is safe up to the rate that its capacity allows" (capacity: u8) with scenarios {
+  // The belt after the entrance carries 8/7 of the input.
+  command = "build 2:5 --capacity {Int(capacity) * 8 + 8} --rate {Int(capacity) * 7 + 7}"
+  with_tool(() => {
+    expect run_command(command).exit_code == 0
+    expect run_command("{command}.000000000000000000001").exit_code == 1
   })
 }
 

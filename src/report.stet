@@ -1,7 +1,7 @@
 // Describes a solved network: its wiring, its loads, and whether it's safe.
 import big { Nat }
 import unicode
-import ./capacity { Strain, full_belts, overloaded_belts, safe_rate, strain }
+import ./capacity { Strain, full_belts, overloaded_belts, overloads, safe_rate, strain }
 import ./construct { Design }
 import ./flow { Flow, Jam }
 import ./fraction { Fraction }
@@ -9,12 +9,21 @@ import ./network { Belt, Network }
 import ./ratio { Ratio }
 import ./wiring
 
-// A network is sound if it has no jam, and no overloaded belt at the rate that was asked for.
 pub data Report { text: Text, is_sound: Bool }
+
+// A network is sound if it has no jam, and no overloaded belt at the rate that was asked for.
+pub spec fn is_sound(flow: Flow, asked_rate: Fraction?) -> Bool {
+  not flow.is_jammed()
+    and if asked_rate is some(rate) {
+      every belt in flow.network.belts { not overloads(flow, belt, rate) }
+    }
+}
 
 // Loads are shown at the rate that was asked for, or else at the highest safe one. With neither,
 // there are only shares.
 pub fn describe(flow: Flow, asked_rate: Fraction?) -> Report {
+  claim result.is_sound == is_sound(flow, asked_rate)
+
   safe = safe_rate(flow)
   rate = asked_rate else safe
   at_rate = if rate is some(shown) { " at an input rate of {shown.readable()}" } else { "" }
@@ -35,6 +44,8 @@ pub fn describe(flow: Flow, asked_rate: Fraction?) -> Report {
 }
 
 pub fn describe_design(ratio: Ratio, design: Design, asked_rate: Fraction?) -> Report {
+  claim result.is_sound == is_sound(design.flow, asked_rate)
+
   Design { tree, flow } = design
   splitters = flow.network.all_of(:split).size.with_noun("splitter", "splitters")
   mergers = flow.network.all_of(:merge).size.with_noun("merger", "mergers")
