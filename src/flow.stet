@@ -16,6 +16,7 @@ pub type Flow {
   pub readonly received: List<Nat>,
 }
   claim traps.is_sealed(@network, @trap_of)
+  claim traps.are_loops(@network, @trap_of)
   claim @sent.size == @network.machines.size and @received.size == @network.machines.size
   claim @supply.value() > 0
   // A machine receives all that its belts bring, whether it's new or has come round again.
@@ -57,7 +58,7 @@ fn keeps_goods(network: Network, trap_of: [Size?], machine: Int) -> Bool {
 
 // Returns none unless these loads are steady.
 fn checked(network: Network, trap_of: [Size?], sent: [Nat]) -> Flow? {
-  proved require traps.is_sealed(network, trap_of)
+  proved require traps.is_sealed(network, trap_of), traps.are_loops(network, trap_of)
   require sent.size == network.machines.size
   claim if result is some(flow) { identical(flow.network, network) }
 

@@ -24,3 +24,12 @@ test "a machine is trapped if its goods can always come back to it" (stations: S
     }
   }
 }
+
+test "the check refuses a trap that's more than one loop" {
+  network = wiring.parse("input a -> m\nmerge m -> t\nmerge t -> t\nmerge unfed -> unfed")
+  expect has_only_loops(network, [none, none, 2, 3])
+
+  // One with a machine that only leads to it, the same with that as its root, and two loops as one.
+  wrong: List<List<Size?>> = [[none, 2, 2, 3], [none, 1, 1, 3], [none, none, 2, 2]]
+  for trap_of in wrong { expect not has_only_loops(network, trap_of) }
+}

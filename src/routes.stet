@@ -1,0 +1,149 @@
+// Where goods can get to along belts.
+import ./network { Belt, Network }
+
+// A proof's count has no upper limit, where an Int's has.
+spec data Moves { count: Int }
+
+// Whether goods can get from one machine to the other, along any number of belts.
+pub spec fn leads_to(belts: [Belt], from: Int, to: Int) -> Bool {
+  any moves: Moves { leads_within(belts, from, to, moves.count) }
+}
+
+spec fn leads_within(belts: [Belt], from: Int, to: Int, moves: Int) -> Bool {
+  decreases moves
+
+  from == to
+    or moves > 0 and any belt in belts {
+      belt.to == to and leads_within(belts, from, belt.from, moves - 1)
+    }
+}
+
+pub type Direction = downstream | upstream
+
+spec fn gets_to(belts: [Belt], direction: Direction, start: Int, end: Int) -> Bool {
+  match direction {
+    :downstream => leads_to(belts, start, end)
+    :upstream => leads_to(belts, end, start)
+  }
+}
+
+// Follows the belts from all the starts at once. For each machine that it gets to, it returns the
+// start that it came from.
+pub fn walk(network: Network, direction: Direction, starts: [Size]) -> List<Size?> {
+  claim result.size == network.machines.size
+  claim every at, origin in result {
+    if origin is some(start) { gets_to(network.belts, direction, start, at) }
+  }
+
+  next = neighbors(network, direction)
+  var origins: List<Size?> = List.filled(next.size, none)
+  var waiting = starts.map(start => (start, start))
+  prove every start in starts { leads_to(network.belts, start, start) } by {
+    leads_to_itself(network.belts, start)
+  }
+
+  loop {
+    invariant every at, origin in origins {
+      if origin is some(start) { gets_to(network.belts, direction, start, at) }
+    }
+
+    invariant every pair in waiting { gets_to(network.belts, direction, pair.0, pair.1) }
+
+    (start, at) = waiting.pop() else return origins
+    if origins[at] is not none { continue }
+    origins[at] = start
+    for neighbor in next[at] {
+      proof walks_join(network.belts, direction, start, at, neighbor)
+      waiting.push((start, neighbor))
+    }
+  }
+}
+
+// For each machine, those that are one belt away.
+fn neighbors(network: Network, direction: Direction) -> List<List<Size>> {
+  claim result.size == network.machines.size
+  claim every at, near in result {
+    every other in near { gets_to(network.belts, direction, at, other) }
+  }
+
+  var found = List.filled(network.machines.size, List<Size>())
+  for belt in network.belts {
+    proof leads_along(network.belts, belt)
+    match direction {
+      :downstream => found[belt.from].push(belt.to)
+      :upstream => found[belt.to].push(belt.from)
+    }
+  }
+
+  found
+}
+
+proof fn walks_join(belts: [Belt], direction: Direction, start: Int, via: Int, end: Int) {
+  require gets_to(belts, direction, start, via), gets_to(belts, direction, via, end)
+  claim gets_to(belts, direction, start, end)
+
+  match direction {
+    :downstream => routes_join(belts, start, via, end)
+    :upstream => routes_join(belts, end, via, start)
+  }
+}
+
+proof fn leads_to_itself(belts: [Belt], machine: Int) {
+  claim leads_to(belts, machine, machine)
+
+  is_a_route(belts, machine, machine, Moves { count: 0 })
+}
+
+proof fn leads_along(belts: [Belt], belt: Belt) {
+  require belts.has(belt)
+  claim leads_to(belts, belt.from, belt.to)
+
+  prove leads_within(belts, belt.from, belt.from, 0)
+
+  is_a_route(belts, belt.from, belt.to, Moves { count: 1 })
+}
+
+pub proof fn routes_join(belts: [Belt], from: Int, via: Int, to: Int) {
+  require leads_to(belts, from, via), leads_to(belts, via, to)
+  claim leads_to(belts, from, to)
+
+  prove every moves: Moves {
+    if leads_within(belts, via, to, moves.count) { leads_to(belts, from, to) }
+  } by {
+    route_extends(belts, from, via, to, moves.count)
+  }
+}
+
+proof fn route_extends(belts: [Belt], from: Int, via: Int, to: Int, moves: Int) {
+  require leads_to(belts, from, via), leads_within(belts, via, to, moves)
+  decreases moves
+  claim leads_to(belts, from, to)
+
+  if via != to {
+    prove every belt in belts {
+      if belt.to == to and leads_within(belts, via, belt.from, moves - 1) {
+        leads_to(belts, from, to)
+      }
+    } by {
+      route_extends(belts, from, via, belt.from, moves - 1)
+      leads_one_further(belts, from, belt)
+    }
+  }
+}
+
+proof fn leads_one_further(belts: [Belt], from: Int, belt: Belt) {
+  require belts.has(belt), leads_to(belts, from, belt.from)
+  claim leads_to(belts, from, belt.to)
+
+  prove every moves: Moves {
+    if leads_within(belts, from, belt.from, moves.count) { leads_to(belts, from, belt.to) }
+  } by {
+    prove leads_within(belts, from, belt.from, max(moves.count, 0))
+    is_a_route(belts, from, belt.to, Moves { count: max(moves.count, 0) + 1 })
+  }
+}
+
+proof fn is_a_route(belts: [Belt], from: Int, to: Int, moves: Moves) {
+  require leads_within(belts, from, to, moves.count)
+  claim leads_to(belts, from, to)
+}
