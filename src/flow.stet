@@ -127,7 +127,7 @@ pub spec fn Flow.is_at_rate(self, number: Fraction, amount: Nat, rate: Fraction)
 }
 
 // A trap that goods reach, and the share of the input that ends in it.
-pub data Jam { machines: List<Size>, share: Fraction }
+pub data Jam { root: Size, machines: List<Size>, share: Fraction }
 
 pub spec fn Flow.is_jammed(self) -> Bool {
   any at, trap in @trap_of { trap is not none and @received[at].value() > 0 }
@@ -136,23 +136,75 @@ pub spec fn Flow.is_jammed(self) -> Bool {
 pub fn Flow.jams(self) -> List<Jam> {
   claim result.is_empty() == not @is_jammed()
 
+  // Each trap that goods reach is listed once, with all of its machines and all that it takes in.
+  claim every root: Size {
+    result.count(jam => jam.root == root)
+      == if taken_by(self, root, @trap_of.size) > 0 { 1 } else { 0 }
+  }
+
+  claim every jam in result {
+    jam.machines == range_list(0, @trap_of.size).filter(at => @trap_of[at] == jam.root)
+      and jam.share.equals(taken_by(self, jam.root, @trap_of.size), @supply.value())
+  }
+
+  members = @trap_members()
+  @taken_by_traps().entry_list().map(trap => {
+    Jam { root: trap.key, machines: members[trap.key], share: Fraction(trap.value, @supply) }
+  })
+}
+
+// What a trap's machines receive, counting just those among the network's first `count`.
+spec fn taken_by(flow: Flow, root: Size, count: Int) -> Int {
+  range_list(0, min(count, flow.trap_of.size))
+    .sum(at => if flow.trap_of[at] == root { flow.received[at].value() } else { 0 })
+}
+
+// What each trap takes in, by its root. Those that take nothing are left out.
+fn Flow.taken_by_traps(self) -> Map<Size, Nat> {
+  claim (result.size > 0) == @is_jammed()
+  claim every root: Size {
+    result.has(root) == (taken_by(self, root, @trap_of.size) > 0)
+  }
+
+  claim every root, amount in result { amount.value() == taken_by(self, root, @trap_of.size) }
+
   var taken = Map<Size, Nat>()
   for at, trap in @trap_of {
     invariant (taken.size == 0)
       == every earlier in 0..at { @trap_of[earlier] is none or @received[earlier].value() == 0 }
-
-    if trap is some(number) and not @received[at].is_zero() {
-      taken[number] = (taken.get(number) else Nat.zero()).add(@received[at])
+    invariant every root: Size {
+      if taken.get(root) is some(amount) {
+        amount.value() > 0 and amount.value() == taken_by(self, root, at)
+      } else {
+        taken_by(self, root, at) == 0
+      }
     }
+
+    if trap is some(root) and not @received[at].is_zero() {
+      taken[root] = (taken.get(root) else Nat.zero()).add(@received[at])
+    }
+  }
+
+  taken
+}
+
+// For each root, the machines in its trap.
+fn Flow.trap_members(self) -> List<List<Size>> {
+  claim result.size == @trap_of.size
+  claim every root, members in result {
+    members == range_list(0, @trap_of.size).filter(at => @trap_of[at] == root)
   }
 
   var members = List.filled(@trap_of.size, List<Size>())
   for at, trap in @trap_of {
-    if trap is some(number) { members[number].push(at) }
+    invariant every root, found in members {
+      found == range_list(0, at).filter(earlier => @trap_of[earlier] == root)
+    }
+
+    if trap is some(root) { members[root].push(at) }
   }
 
-  taken.entry_list()
-    .map(trap => Jam { machines: members[trap.key], share: Fraction(trap.value, @supply) })
+  members
 }
 
 spec fn Flow.delivered(self) -> Int {

@@ -61,14 +61,17 @@ fn moved(amounts: [F64], moves: [List<F64>]) -> List<F64> {
   after
 }
 
+fn is_close(share: Fraction, passed: F64) -> Bool {
+  solved = share.top.to_integer().divide_to_float(share.bottom.to_integer()) else panic("too big")
+  (solved - passed).abs() <= passed * 1e-9
+}
+
 test "the loads match what following the goods finds" (stations: Stations) {
   network = network_of(stations)
   flow = solve(network)
   for at, passed in followed(network) {
     if flow.trap_of[at] is not none { continue }
-    share = flow.share_into(at)
-    solved = share.top.to_integer().divide_to_float(share.bottom.to_integer()) else panic("too big")
-    expect (solved - passed).abs() <= passed * 1e-9
+    expect is_close(flow.share_into(at), passed)
   }
 }
 
@@ -105,4 +108,30 @@ test "there's a jam just when goods can get to where no output can be reached" (
   }
 
   expect total == Fraction.whole(1)
+}
+
+test "each jam has one loop's machines, and the goods that enter it" (stations: Stations) {
+  network = network_of(stations)
+  reached = List.filled_by(network.machines.size, at => reached_from(network, at))
+  var loops = Set<List<Int>>()
+  for at in reached[network.input] {
+    if network.machines[at].kind != :output and reached[at].all(next => reached[next].has(at)) {
+      loops.add(reached[at].keys().sorted())
+    }
+  }
+
+  jams = solve(network).jams()
+  expect jams.map(jam => jam.machines.map(at => Int(at))).sorted() == loops.keys().sorted()
+
+  passed = followed(network)
+  for jam in jams {
+    var entered = 0.0
+    for belt in network.belts {
+      if jam.machines.has(belt.to) and not jam.machines.has(belt.from) {
+        entered += passed[belt.from] / F64(network.belts.count(other => other.from == belt.from))
+      }
+    }
+
+    expect is_close(jam.share, entered)
+  }
 }

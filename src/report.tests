@@ -98,3 +98,21 @@ test "belts that tie are all named as the limit" {
   network = wiring.parse("input a -> s\nsplit s -> b @30, c @31\noutput b\noutput c")
   expect describe(solve(network), none).text.ends_with("rate: 60, limited by a -> s, s -> b.\n")
 }
+
+test "each jam gets a line, which leaves out the loop that only leads to it" {
+  network = wiring.parse("""
+    input a -> m
+    merge m -> s
+    split s -> m, t, u
+    split t -> alone, n
+    merge alone -> alone
+    merge u -> n
+    merge n -> fork
+    split fork -> u, n
+    """)
+
+  expect lines_after(describe(solve(network), none).text, "Jam: the loop through ") == [
+    "alone takes in 1/4 of the input and can never release it.",
+    "u, n, fork takes in 3/4 of the input and can never release it.",
+  ]
+}
