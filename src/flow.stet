@@ -1,10 +1,11 @@
 // The steady flow through a network. The only way to make one checks it against the equations.
-part proofs/flow
+part proofs/flow, proofs/jams
 
 import big { Nat }
 import ./elimination
 import ./fraction { Fraction, scale_to_whole }
 import ./network { Belt, Network }
+import ./routes { leads_to }
 import ./traps
 
 // The amounts are whole numbers, scaled together: while `supply` goods enter the network, each

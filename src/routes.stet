@@ -103,7 +103,7 @@ proof fn leads_along(belts: [Belt], belt: Belt) {
   is_a_route(belts, belt.from, belt.to, Moves { count: 1 })
 }
 
-pub proof fn routes_join(belts: [Belt], from: Int, via: Int, to: Int) {
+proof fn routes_join(belts: [Belt], from: Int, via: Int, to: Int) {
   require leads_to(belts, from, via), leads_to(belts, via, to)
   claim leads_to(belts, from, to)
 
@@ -146,4 +146,54 @@ proof fn leads_one_further(belts: [Belt], from: Int, belt: Belt) {
 proof fn is_a_route(belts: [Belt], from: Int, to: Int, moves: Moves) {
   require leads_within(belts, from, to, moves.count)
   claim leads_to(belts, from, to)
+}
+
+// If a fact holds at one machine, and every belt passes it on, it holds wherever that machine
+// leads.
+pub proof fn spreads_along_route(belts: [Belt], from: Int, to: Int, holds: fn(Int) -> Bool) {
+  require leads_to(belts, from, to), holds(from)
+  require every belt in belts {
+    if holds(belt.from) { holds(belt.to) }
+  }
+
+  claim holds(to)
+
+  prove every moves: Moves {
+    if leads_within(belts, from, to, moves.count) { holds(to) }
+  } by {
+    spreads_within(belts, from, to, moves.count, holds)
+  }
+}
+
+proof fn spreads_within(belts: [Belt], from: Int, to: Int, moves: Int, holds: fn(Int) -> Bool) {
+  require leads_within(belts, from, to, moves), holds(from)
+  require every belt in belts {
+    if holds(belt.from) { holds(belt.to) }
+  }
+
+  decreases moves
+  claim holds(to)
+
+  if from != to {
+    prove every belt in belts {
+      if belt.to == to and leads_within(belts, from, belt.from, moves - 1) { holds(to) }
+    } by {
+      spreads_within(belts, from, belt.from, moves - 1, holds)
+    }
+  }
+}
+
+// No belt leads out of the part of the network that a machine leads to.
+pub proof fn reach_is_closed(belts: [Belt], from: Int) {
+  claim leads_to(belts, from, from)
+  claim every belt in belts {
+    if leads_to(belts, from, belt.from) { leads_to(belts, from, belt.to) }
+  }
+
+  leads_to_itself(belts, from)
+  prove every belt in belts {
+    if leads_to(belts, from, belt.from) { leads_to(belts, from, belt.to) }
+  } by {
+    leads_one_further(belts, from, belt)
+  }
 }
