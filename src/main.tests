@@ -1,5 +1,6 @@
 // These tests run the real main on a simulated machine.
 import server/scenarios { CommandResult, run_command, write_file }
+import ./samples { Sketch, sketched }
 
 const halves = """
   capacity 60
@@ -85,6 +86,18 @@ test "--capacity replaces the network's, but not a belt's own" with scenarios {
     expect run_command("check halves -c 10").stdout.contains("safe input rate: 20/3 (6.666...),")
     expect run_command("check - -c 10", input: "input a -> b @99\noutput b").stdout
       .contains("safe input rate: 99,")
+  })
+}
+
+test "the wiring in a report gives the same report again" (sketch: Sketch) with scenarios {
+  var network = sketched(sketch)
+  with_tool(() => {
+    first = run_command("check - --capacity 50/3", input: wiring.write(network))
+    printed = first.stdout.trim_prefix("Wiring\n").cut_text("\n\n").0
+    expect run_command("check -", input: printed) == first
+
+    network.capacity = Fraction.whole(50).over(Fraction.whole(3))
+    expect first.stdout == report.describe(solve(network), none).text
   })
 }
 

@@ -85,6 +85,9 @@ pub fn Network.new(
 
 // For each machine, the belts that leave it.
 pub fn Network.belts_by_source(self) -> List<List<Belt>> {
+  claim result.size == @machines.size
+  claim every at, belts in result { belts == @belts.filter(belt => belt.from == at) }
+
   var leaving = List.filled(@machines.size, List<Belt>())
   for belt in @belts { leaving[belt.from].push(belt) }
   leaving

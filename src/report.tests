@@ -1,6 +1,6 @@
 // These tests go by the printed report, as the user would.
 import ./flow { solve }
-import ./samples { Stations, network_of }
+import ./samples { Sketch, Stations, network_of, sketched }
 
 // The cells of each row below the headings of the table whose title starts like this.
 fn rows_of(report: Str, title: Str) -> List<List<Text>> {
@@ -15,8 +15,12 @@ fn number(cell: Str) -> Fraction { Fraction.parse(cell.cut(' ').0) else panic("n
 
 fn rate_of(sevenths: u16) -> Fraction { number("{sevenths}/7") }
 
-test "the printed loads balance at every machine" (stations: Stations, sevenths: u16) {
-  network = network_of(stations)
+test "the printed loads balance at every machine" (
+  stations: Stations,
+  sketch: Sketch,
+  sevenths: u16,
+) {
+  network = each(network_of(stations), sketched(sketch))
   rate = rate_of(sevenths)
   text = describe(solve(network), rate).text
   belts = rows_of(text, "Belts")
@@ -53,9 +57,10 @@ fn lines_after(report: Str, start: Str) -> List<Text> {
 
 test "the remarks and the overloads follow from the printed loads" (
   stations: Stations,
+  sketch: Sketch,
   sevenths: u16,
 ) {
-  network = network_of(stations)
+  network = each(network_of(stations), sketched(sketch))
   found = describe(solve(network), rate_of(sevenths))
   var overloads = List<Text>()
   for at, row in rows_of(found.text, "Belts") {
@@ -75,9 +80,10 @@ test "the remarks and the overloads follow from the printed loads" (
 
 test "the safe rate is limited by just the belts that it fills" (
   stations: Stations,
+  sketch: Sketch,
   sevenths: u16,
 ) {
-  flow = solve(network_of(stations))
+  flow = solve(each(network_of(stations), sketched(sketch)))
   text = describe(flow, none).text
   [rate] = lines_after(text, "Belts at an input rate of ") else {
     expect text.ends_with("can never release it.\nNo input rate is safe, because of the jam.\n")

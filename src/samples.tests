@@ -1,5 +1,7 @@
 // Turns generated values into networks of any legal shape, for the other modules' tests.
-import ./network { Network }
+import big { Nat }
+import ./fraction { Fraction }
+import ./network { Belt, Capacity, Kind, Machine, Network }
 import ./wiring
 
 pub type Place = u8 where it < 8
@@ -26,6 +28,60 @@ pub fn network_of(stations: Stations) -> Network {
 
   wiring.parse(text)
 }
+
+// A network that's made without the parser. Unlike with Stations, any belt may have a capacity of
+// its own, splitters may feed one another, and the input may be anywhere in the list.
+pub data Sketch { capacity: Amount, input_at: Place, input: Link, parts: Parts, names: u8 }
+pub type Parts = List<Part> where it.size <= 7
+pub type Part = output | merge(Link) | halve(Link, Link) | third(Link, Link, Link)
+pub data Link { to: Place, capacity: Amount? }
+pub type Amount = usual | small(Limit, Limit) | huge(u64, u64)
+
+// Legal names that look like the wiring's own words, numbers or arrows, or like one another.
+const odd_names: List<Text> = [
+  "capacity", "split", "a-", "-", "60", "1/2", "süd", "a", "A", "入口", "x:y", "<a",
+]
+
+pub fn sketched(sketch: Sketch) -> Network {
+  // There's always a merger, for the belts that no other machine has room for.
+  var plans = sketch.parts.map(part => plan_of(part))
+  if plans.all(plan => plan.0 != :merge) { plans.push(plan_of(:merge(sketch.input))) }
+  plans.insert(sketch.input_at % (plans.size + 1), (:input, [sketch.input]))
+
+  var machines = List<Machine>(), belts = List<Belt>()
+  for from, (kind, links) in plans {
+    machines.push(Machine { name: odd_names[(from + sketch.names) % odd_names.size], kind })
+    for link in links {
+      var to = link.to % plans.size
+      while plans[to].0 == :input or (plans[to].0 != :merge and belts.any(belt => belt.to == to)) {
+        to = (to + 1) % plans.size
+      }
+
+      belts.push(Belt { from, to, capacity: link.capacity.map(amount => capacity_of(amount)) })
+    }
+  }
+
+  Network(machines, belts, capacity_of(sketch.capacity))
+}
+
+fn plan_of(part: Part) -> (Kind, List<Link>) {
+  match part {
+    :output => (:output, [])
+    :merge(a) => (:merge, [a])
+    :halve(a, b) => (:split, [a, b])
+    :third(a, b, c) => (:split, [a, b, c])
+  }
+}
+
+fn capacity_of(amount: Amount) -> Capacity {
+  match amount {
+    :usual => Fraction.whole(60)
+    :small(top, bottom) => Fraction(Nat.from_u64(top), Nat.from_u64(bottom))
+    :huge(top, bottom) => Fraction(beyond_u64(top), beyond_u64(bottom))
+  }
+}
+
+fn beyond_u64(number: u64) -> Nat { Nat.from_u64(number).shl(64).add(Nat.from_u64(1)) }
 
 // The machines that goods at `start` can get to, including itself.
 pub fn reached_from(network: Network, start: Int) -> Set<Int> {

@@ -1,3 +1,5 @@
+import ./samples { Sketch, sketched }
+
 const halves = """
   capacity 15/2
   input ore -> gate
@@ -15,6 +17,20 @@ fn refusal(text: Str) -> Text {
 }
 
 test "writes what it read" { expect write(parse(halves)) == halves }
+
+test "any network reads back with the same machines, belts and capacities" (sketch: Sketch) {
+  network = sketched(sketch)
+  again = parse(write(network))
+  expect again.machines == network.machines and again.input == network.input
+  expect again.belts == network.belts and again.capacity == network.capacity
+}
+
+test "each of a splitter's belts keeps its own capacity, even one that's the network's" {
+  text = "capacity 60\ninput a -> s @1/3\nsplit s -> m @60, m, m @7\nmerge m -> m\n"
+  expect parse(text).belts.map(belt => belt.capacity.map(own => own.exact()) else "none")
+    == ["1/3", "60", "none", "7", "none"]
+  expect write(parse(text)) == text
+}
 
 test "spacing, comments and a byte-order mark don't matter" {
   text = "\u{feff}# A plain belt\r\n\r\n\toutput süd # the end\r\ninput  a->süd@ 2.5"
