@@ -118,8 +118,6 @@ fn parse_digits(text: Str) -> Nat? { Nat.parse_decimal(text, max_digits: text.si
 pub fn Fraction.exact(self) -> Text {
   claim @is_written_as(result)
 
-  proof decimal_back(@top.value())
-  proof decimal_back(@bottom.value())
   if @bottom.to_u64() == 1 { "{@top}" } else { "{@top}/{@bottom}" }
 }
 

@@ -94,11 +94,7 @@ fn in_lowest_terms(amounts: [Nat]) -> Ratio {
   for amount in amounts { common = common.gcd(amount) }
   parts = amounts.map(amount => divide_exactly(amount, common))
   var total = Nat.zero()
-  for done, part in parts {
-    invariant total.value() == parts[..done].sum(earlier => earlier.value())
-
-    total = total.add(part)
-  }
+  for part in parts { total = total.add(part) }
 
   if total.is_zero() { panic("dividing by the common factor left nothing") }
   Ratio { parts, total }
@@ -137,10 +133,5 @@ proof fn dividing_keeps_proportions(
   } by {
     prove parts[a].value() * factor.value() * second.top.value() * first.bottom.value()
       == parts[b].value() * factor.value() * first.top.value() * second.bottom.value()
-    scaling_keeps_order(
-      parts[a].value() * second.top.value() * first.bottom.value(),
-      parts[b].value() * first.top.value() * second.bottom.value(),
-      factor.value(),
-    )
   }
 }

@@ -38,9 +38,6 @@ pub fn walk(network: Network, direction: Direction, starts: [Size]) -> List<Size
   next = neighbors(network, direction)
   var origins: List<Size?> = List.filled(next.size, none)
   var waiting = starts.map(start => (start, start))
-  prove every start in starts { leads_to(network.belts, start, start) } by {
-    leads_to_itself(network.belts, start)
-  }
 
   loop {
     invariant every at, origin in origins {
@@ -86,12 +83,6 @@ proof fn walks_join(belts: [Belt], direction: Direction, start: Int, via: Int, e
     :downstream => routes_join(belts, start, via, end)
     :upstream => routes_join(belts, end, via, start)
   }
-}
-
-proof fn leads_to_itself(belts: [Belt], machine: Int) {
-  claim leads_to(belts, machine, machine)
-
-  is_a_route(belts, machine, machine, Moves { count: 0 })
 }
 
 proof fn leads_along(belts: [Belt], belt: Belt) {
@@ -190,7 +181,6 @@ pub proof fn reach_is_closed(belts: [Belt], from: Int) {
     if leads_to(belts, from, belt.from) { leads_to(belts, from, belt.to) }
   }
 
-  leads_to_itself(belts, from)
   prove every belt in belts {
     if leads_to(belts, from, belt.from) { leads_to(belts, from, belt.to) }
   } by {

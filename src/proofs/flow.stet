@@ -17,7 +17,6 @@ pub proof fn goods_are_conserved(flow: Flow) {
   claim flow.delivered() + flow.stuck() == flow.supply.value()
 
   region_balances(flow, _ => true)
-  prove kept_in(flow, _ => true) == flow.delivered() + flow.stuck()
 }
 
 pub proof fn outputs_add_up_without_a_jam(flow: Flow) {

@@ -57,9 +57,6 @@ proof fn only_the_input_feeds_traps(flow: Flow, machine: Int) {
   input = flow.network.input
   routes.reach_is_closed(belts, input)
   region_balances(flow, at => not leads_to(belts, input, at))
-  prove entering(flow, at => not leads_to(belts, input, at)) == 0
-  prove exiting(flow, at => not leads_to(belts, input, at)) >= 0
-  kept_includes(flow, at => not leads_to(belts, input, at), machine)
 }
 
 // With no jam, nothing is kept beyond a dead end, and nothing leaves, so nothing enters. But every
@@ -102,19 +99,6 @@ proof fn goods_move_on(flow: Flow, belt: Belt) {
   require not flow.is_jammed(), flow.network.belts.has(belt)
   require flow.received[belt.from].value() > 0
   claim carried(belt, flow.sent) > 0 and flow.received[belt.to].value() > 0
-
-  belts_are_alike(flow.network.belts, flow.sent, belt.from)
-  prove flow.network.belts.count(each => each.from == belt.from) > 0
-  prove flow.network.machines[belt.from].kind != :output
-  prove carried(belt, flow.sent) > 0
-  prove arriving(flow.network.belts, flow.sent, belt.to) >= carried(belt, flow.sent)
-}
-
-proof fn kept_includes(flow: Flow, is_inside: fn(Int) -> Bool, machine: Int) {
-  require 0 <= machine < flow.trap_of.size, flow.trap_of[machine] is not none
-  claim if is_inside(machine) { kept_in(flow, is_inside) >= flow.received[machine].value() }
-
-  sum_without(range_list(0, flow.received.size), machine, at => kept_at(flow, is_inside, at))
 }
 
 proof fn entering_includes(flow: Flow, is_inside: fn(Int) -> Bool, belt: Belt) {
