@@ -85,16 +85,41 @@ stop the program.
 - The loads are steady. Each machine receives all that its belts bring, recirculated goods included,
   and passes it all on evenly, unless it's an output or is in a loop with no way out.
 - A built network has an output for each part of the ratio, and each gets exactly its share.
+- Goods can get from each machine of a jam to every other. So a jam is one loop, and has no machine
+  that only leads to it.
 
-**Proved,** of loads that pass the check:
+**Proved,** of what you give it:
+- If a ratio is accepted, its parts are in the proportions of the numbers that you typed, whether
+  they're whole, decimals or fractions. A lone share is the first part's share of the total. Once
+  the numbers are read, they're refused only if they're all 0, or are a lone share above 1.
+- Every network has just one input, which takes no belt and feeds one. A splitter takes at most one
+  belt and feeds two or three, a merger feeds one, and an output takes at most one and feeds none.
+  Once its lines are read and its names are looked up, any network like that is accepted.
+- Every belt of a built network has the capacity that you gave, or else 60. `check` reports on the
+  network that it read, with only the change that `--capacity` asks for.
+
+**Proved,** of loads that pass the checks:
 - The outputs and the goods stuck in jams add up to the input. If no jam is found, the outputs alone do.
-- A jam is found only when goods enter machines from which no belt leads to an output.
-- There's a safe rate unless there's a jam. No belt is over its capacity at or below that rate, and
-  at any higher rate one is.
-- A belt is found to be overloaded just when its load is above its capacity.
+- A splitter puts exactly a half or a third of what it receives on each of its belts, unless it's in
+  a loop with no way out.
+- A jam is found just when goods can get from the input to a machine that leads to no output. Each
+  is found once, with all of its machines and the share of the input that enters it. No belt leads
+  out of it.
+- There's a safe rate unless there's a jam. No belt is over its capacity at or below that rate, at
+  least one is full at that rate, and at any higher rate one is overloaded.
+- A belt is found to be overloaded just when its load is above its capacity, and full just when the
+  two are equal.
+- The shares, loads and rates that are worked out for the tables are those of the checked flow, and
+  a share is written as exactly that number. These proofs stop at a row's cells.
+- Once there's a report, the exit code is 3 if it couldn't be written. Otherwise it's 1 if there's a
+  jam, or an overload at the rate that you gave, and 0 if there's neither.
 
 **Only tested:**
-- That the solver and the builder always find an answer that passes the checks.
-- Reading ratios and wiring, and that a splitter takes one belt and feeds two or three.
-- Turning the results into text, including the loads in the tables, and each jam's machines and share.
+- That the solver, the builder and the search for loops always find an answer that passes the checks.
+- Which text counts as a number, and that ratios and fractions are in lowest terms.
+- Reading and writing wiring. Drawn networks, with odd names and belts that have their own
+  capacities, are written and read back.
+- Writing a load, a rate or a capacity as a decimal, and putting the report together: the tables'
+  rows, the rate that they're shown at, and the lines on jams, overloads and the safe rate. Tests
+  read the reports of drawn networks back, and check that the printed numbers agree.
 - That the tree has the fewest spare parts, and the best order for its rows of splitters.
