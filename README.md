@@ -116,6 +116,7 @@ stop the program.
 
 **Only tested:**
 - That the solver, the builder and the search for loops always find an answer that passes the checks.
+- That a valid command gets as far as its report, and isn't refused with 2.
 - Which text counts as a number, and that ratios and fractions are in lowest terms.
 - Reading and writing wiring. Drawn networks, with odd names and belts that have their own
   capacities, are written and read back.

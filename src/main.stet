@@ -47,6 +47,11 @@ fn main() -> u8 {
     last cli.read<Options> returned options and rate == options.rate
   }
 
+  // A command line that's understood is carried out, and its command chooses the exit code.
+  claim cli.read<Options> failed _
+    or (last build returned built and result == built)
+    or (last check returned checked and result == checked)
+
   // Each command gets what was typed.
   claim before build(target, how, given) {
     last cli.read<Options> returned options
