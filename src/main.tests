@@ -241,3 +241,11 @@ test "build refuses what it can't do" with scenarios {
       == refused("--wiring prints no loads, so it can't be used with --rate")
   })
 }
+
+test "a # in a name doesn't turn a three-way splitter into a two-way one" with scenarios {
+  network = "input in -> s\nsplit s -> left, lab#1, right\noutput left\noutput lab#1\noutput right"
+  with_tool(() => {
+    expect run_command("check -", input: network)
+      == refused("line 2: a name can't have a # in it, and a comment needs a space before its #")
+  })
+}
