@@ -81,3 +81,22 @@ test "damaged text is refused, or else reads back the same" (position: u8, byte:
   network = parse(bytes.utf8_lossy()) catch _ { return }
   expect write(parse(write(network))) == write(network)
 }
+
+test "a name with any character in it is refused, or else is read whole" (
+  sketch: Sketch,
+  other: Char,
+) {
+  network = sketched(sketch)
+  for char in List.filled_by(128, code => Char(u8(code))) + [other] {
+    for at, machine in network.machines {
+      var machines = network.machines
+      machines[at].name = "{machine.name}{char}1"
+      expect_no_misreading(Network(machines, network.belts, network.capacity))
+    }
+  }
+}
+
+fn expect_no_misreading(meant: Network) {
+  found = parse(write(meant)) catch _ { return }
+  expect found.machines == meant.machines and found.belts == meant.belts
+}
