@@ -34,3 +34,5 @@ SPEC.md is a short brief. These are the choices made where it's silent.
 - A rate that needs more than three decimal places is shown as a fraction, beside a decimal that's
   cut off and never rounded up. So a safe rate is still safe if its decimal is copied.
 - A machine's name is one word without `,`, `@`, `>` or `#`, and its case matters.
+- A comment's `#` begins a line or follows a space or a tab. One that touches the word before it, as
+  in `lab#1`, is refused.

@@ -20,7 +20,7 @@ pub fn parse(text: Str) -> Network {
   var declarations = List<Declaration>(), capacity: Capacity? = none
   for index, whole_line in text.trim_prefix("\u{feff}").lines() {
     line = index + 1
-    content = whole_line.cut('#').0
+    content = without_comment(whole_line, line)
     match content.words().list() {
       [] => {}
       ["capacity", amount] => {
@@ -35,6 +35,18 @@ pub fn parse(text: Str) -> Network {
   }
 
   connect(declarations, capacity else default_capacity())
+}
+
+fn without_comment(text: Str, line: Int) -> Str {
+  (content, some(_)) = text.cut('#') else return text
+
+  // Otherwise `lab#1, right` would be read as `lab`.
+  if content.bytes.last() is some(byte) and not byte.is_space() {
+    message = "a name can't have a # in it, and a comment needs a space before its #"
+    fail Mistake { line, message }
+  }
+
+  content
 }
 
 fn parse_declaration(content: Str, line: Int) -> Declaration {

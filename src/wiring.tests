@@ -37,6 +37,12 @@ test "spacing, comments and a byte-order mark don't matter" {
   expect write(parse(text)) == "capacity 60\noutput süd\ninput a -> süd @5/2\n"
 }
 
+test "a comment begins a line or follows a space, and may have more # in it" {
+  expect refusal("#a#b\ninput a -> b\t#1\noutput b ## lab#1") == "accepted"
+  expect refusal(each("capacity 60#x", "input a -> b @5#x", "output b# x"))
+    == "1: a name can't have a # in it, and a comment needs a space before its #"
+}
+
 test "says which line can't be read" {
   expect refusal("\na -> b") == "2: expected a line such as 'split fork -> left, right'"
   expect refusal("fork a -> b") == "1: expected input, split, merge or output, but found 'fork'"
