@@ -249,3 +249,11 @@ test "a # in a name doesn't turn a three-way splitter into a two-way one" with s
       == refused("line 2: a name can't have a # in it, and a comment needs a space before its #")
   })
 }
+
+test "a comment that ends with a lone CR doesn't hide the next line" with scenarios {
+  network = "input a -> b\noutput b # the slow belts\rcapacity 30\n"
+  with_tool(() => {
+    expect run_command("check - --rate 45", input: network)
+      == refused("line 2: a line has to end with LF or CR LF")
+  })
+}
