@@ -106,3 +106,31 @@ fn expect_no_misreading(meant: Network) {
   found = parse(write(meant)) catch _ { return }
   expect found.machines == meant.machines and found.belts == meant.belts
 }
+
+// Every way that Unicode has to end a line.
+const line_endings: List<Text> = [
+  "\n",
+  "\r\n",
+  "\r",
+  "\u{b}",
+  "\u{c}",
+  "\u{85}",
+  "\u{2028}",
+  "\u{2029}",
+]
+
+test "a comment never hides a line, however its own line ends" (sketch: Sketch) {
+  text = write(sketched(sketch))
+  lines = text.lines()
+  for ending in line_endings {
+    for at in 0..lines.size {
+      commented = "{lines[..at].join("\n")} # a note{ending}{lines[at..].join("\n")}"
+      found = parse(commented) catch _ {
+        expect not ending.ends_with("\n")
+        continue
+      }
+
+      expect write(found) == text
+    }
+  }
+}
