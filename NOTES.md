@@ -36,3 +36,4 @@ SPEC.md is a short brief. These are the choices made where it's silent.
 - A machine's name is one word without `,`, `@`, `>` or `#`, and its case matters.
 - A comment's `#` begins a line or follows a space or a tab. One that touches the word before it, as
   in `lab#1`, is refused.
+- Lines end with LF or CR LF. A comment with any other line break inside it is refused.

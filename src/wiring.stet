@@ -38,7 +38,7 @@ pub fn parse(text: Str) -> Network {
 }
 
 fn without_comment(text: Str, line: Int) -> Str {
-  (content, some(_)) = text.cut('#') else return text
+  (content, some(comment)) = text.cut('#') else return text
 
   // Otherwise `lab#1, right` would be read as `lab`.
   if content.bytes.last() is some(byte) and not byte.is_space() {
@@ -46,7 +46,16 @@ fn without_comment(text: Str, line: Int) -> Str {
     fail Mistake { line, message }
   }
 
+  // An editor may show what follows one of these as a line of its own.
+  if comment.trim_end().chars.any(char => is_line_break(char)) {
+    fail Mistake { line, message: "a line has to end with LF or CR LF" }
+  }
+
   content
+}
+
+fn is_line_break(char: Char) -> Bool {
+  char is '\r' | '\u{b}' | '\u{c}' | '\u{85}' | '\u{2028}' | '\u{2029}'
 }
 
 fn parse_declaration(content: Str, line: Int) -> Declaration {
