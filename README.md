@@ -84,6 +84,7 @@ cross are the slow case: 300 splitters wired at random take a second, and 1,000 
 stop the program.
 - The loads are steady. Each machine receives all that its belts bring, recirculated goods included,
   and passes it all on evenly, unless it's an output or is in a loop with no way out.
+- A belt carries nothing unless the input leads to it.
 - A built network has an output for each part of the ratio, and each gets exactly its share.
 - Goods can get from each machine of a jam to every other. So a jam is one loop, and has no machine
   that only leads to it.

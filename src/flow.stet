@@ -33,6 +33,15 @@ pub type Flow {
     leaving(@network.belts, @sent, at)
       == if machine.kind == :output or @trap_of[at] is not none { 0 } else { @received[at].value() }
   }
+  // The equations alone would let any amount circle in a closed loop that nothing feeds.
+  claim comes_from_input(@network, @sent)
+
+// Only the machines that the input leads to send anything.
+spec fn comes_from_input(network: Network, sent: [Nat]) -> Bool {
+  every at, amount in sent {
+    if amount.value() > 0 { leads_to(network.belts, network.input, at) }
+  }
+}
 
 spec fn carried(belt: Belt, sent: [Nat]) -> Int {
   if belt.from < sent.size { sent[belt.from].value() } else { 0 }
@@ -66,7 +75,7 @@ fn checked(network: Network, trap_of: [Size?], sent: [Nat]) -> Flow? {
   claim if result is some(flow) { identical(flow.network, network) }
 
   supply = sent[network.input]
-  if supply.is_zero() { return none }
+  if supply.is_zero() or not is_all_fed(network, sent) { return none }
 
   var (received, passed_on) = belt_totals(network, sent)
   received[network.input] = received[network.input].add(supply)
@@ -76,6 +85,18 @@ fn checked(network: Network, trap_of: [Size?], sent: [Nat]) -> Flow? {
   }
 
   Flow { network, trap_of, supply, sent, received }
+}
+
+fn is_all_fed(network: Network, sent: [Nat]) -> Bool {
+  require sent.size == network.machines.size
+  claim if result { comes_from_input(network, sent) }
+
+  origins = routes.walk(network, :downstream, [network.input])
+  for at, amount in sent {
+    if not amount.is_zero() and origins[at] != network.input { return false }
+  }
+
+  true
 }
 
 // For each machine, the total on the belts that lead to it, and the total on those that leave it.

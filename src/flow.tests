@@ -34,6 +34,13 @@ test "the check refuses loads that aren't steady" {
   expect checked(network, trap_of, wrong.map(n => Nat.from_u64(u64(n)))) is none
 }
 
+test "the check refuses goods that circle in a loop that nothing feeds" {
+  network = wiring.parse("input a -> b\noutput b\nmerge m -> m")
+  no_traps: List<Size?> = [none, none, none]
+  expect checked(network, no_traps, [1, 0, 0].map(n => Nat.from_u64(u64(n)))) is not none
+  expect checked(network, no_traps, [1, 0, 5].map(n => Nat.from_u64(u64(n)))) is none
+}
+
 // Follows one unit of goods for 2^30 moves, by doubling the number of moves each round, and returns
 // how much passed through each machine.
 fn followed(network: Network) -> List<F64> {
