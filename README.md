@@ -73,7 +73,8 @@ The report is like the one above, and ends with any jams and overloads:
 | `-w`, `--wiring` | With `build`, print only the wiring, to save, edit and `check`. |
 
 It exits with 0 if all is well, 1 for a jam or an overload, 2 for input that it can't use, and 3 if
-its output couldn't be written.
+its output couldn't be written. If a pipe's reader stops early, as `head` does, it ends quietly with
+141 instead.
 
 A ratio with 10,000 outputs, or with 1,000 digits, takes a second or two. Networks whose loops all
 cross are the slow case: 300 splitters wired at random take a second, and 1,000 take over a minute.
@@ -112,8 +113,9 @@ stop the program.
   two are equal.
 - The shares, loads and rates that are worked out for the tables are those of the checked flow, and
   a share is written as exactly that number. These proofs stop at a row's cells.
-- Once there's a report, the exit code is 3 if it couldn't be written. Otherwise it's 1 if there's a
-  jam, or an overload at the rate that you gave, and 0 if there's neither.
+- The exit code is 3 if writing the report or the wiring fails. Once a report is written, it's 1 if
+  there's a jam, or an overload at the rate that you gave, and 0 if there's neither. A closed pipe
+  ends the program before it can choose a code, so its 141 is only tested.
 
 **Only tested:**
 - That the solver, the builder and the search for loops always find an answer that passes the checks.

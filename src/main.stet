@@ -42,6 +42,9 @@ fn main() -> u8 {
     result == if io.with_stdout failed _ { 3 } else if report.is_sound(flow, rate) { 0 } else { 1 }
   }
 
+  // Output that's lost never looks like a success, even if it's only the wiring.
+  claim if io.with_stdout failed _ { result == 3 }
+
   // A report is for the rate that was typed.
   claim before report.describe(_, rate) {
     last cli.read<Options> returned options and rate == options.rate
@@ -89,6 +92,9 @@ fn build(target: Str, how: Build, options: Options) -> u8 {
 
   // Without a report, 0 only means that the wiring was asked for, and 1 never comes.
   claim result == 2 or report.describe called or (how.wiring and result != 1)
+
+  // It doesn't succeed without printing.
+  claim if result == 0 { io.with_stdout returned _ }
 
   if how.wiring and options.rate is not none {
     return complain(bad_input, "--wiring prints no loads, so it can't be used with --rate")

@@ -21,7 +21,12 @@ expect_line '^Highest safe input rate: 52.5, limited by entrance -> s1.$'
 # A report that couldn't be written isn't a success.
 if [ -w /dev/full ]; then
   expect_exit 3 sh -c '"$PROGRAM" build 2/7 > /dev/full'
+  expect_exit 3 sh -c '"$PROGRAM" build 2/7 --wiring > /dev/full'
 fi
+
+# A reader that stops early ends it quietly. This report is far more than a pipe holds.
+{ "$PROGRAM" build "$(seq -s : 1 2000)" 2> err || echo $? > code; } | head -n 1 > out
+[ "$(cat code)" = 141 ] && [ ! -s err ] || { echo "a closed pipe: $(cat code err)"; exit 1; }
 
 # A share with 300 digits.
 digits=$(printf '%0299d7' 1 | tr 0 3)
