@@ -9,6 +9,14 @@ SPEC.md is a short brief. These are the choices made where it's silent.
 - **Can a network have several inputs?** No. The brief speaks of one entrance and one input rate.
 - **Fewest splitters, or highest rate?** The tree with the fewest spare parts is chosen, since they
   use up capacity. So 3:5 gets three splitters and no loop, though two and a loop would do.
+- **Should a machine that nothing feeds get a warning?** It's allowed, carries 0, and isn't remarked
+  on. A closed loop of them isn't a jam. So a belt that's left out by mistake goes unreported, as
+  when `split s -> a, lab #1, c` loses `c` to a comment. But a part of 0 needs an output like that.
+- **Do goods back up in the game?** That isn't modeled: loads are what the belts would have to carry.
+  If a blocked splitter spills into its other belts, the shares shown beside a jam or an overload
+  aren't what a player would see. A splitter between a jam and an output is shown as giving it 1/2.
+- **How large can a tangled network be?** A few hundred splitters is assumed, if their loops all
+  cross. README.md has the times. More would need another solver.
 
 ## Rules that must always hold
 1. A network that's built for me delivers exactly the shares that I asked for.
@@ -27,9 +35,6 @@ SPEC.md is a short brief. These are the choices made where it's silent.
 - A branch with one destination isn't split, and all the belts for one output meet in one merger.
 - A part of 0 gets an output with no belt. A ratio of all zeros, or a lone share above 1, is refused.
 - A belt that's exactly at its capacity is full, and isn't overloaded.
-- Loads are what the belts would have to carry. Goods backing up behind an overload or a jam, and
-  spilling into a splitter's other belts, aren't modeled.
-- Machines that nothing feeds are allowed, and carry 0. A closed loop of them isn't a jam.
 - A jam lists only the closed loop, and not the machines that lead to it.
 - A rate that needs more than three decimal places is shown as a fraction, beside a decimal that's
   cut off and never rounded up. So a safe rate is still safe if its decimal is copied.

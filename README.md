@@ -76,8 +76,9 @@ It exits with 0 if all is well, 1 for a jam or an overload, 2 for input that it 
 its output couldn't be written. If a pipe's reader stops early, as `head` does, it ends quietly with
 141 instead.
 
-A ratio with 10,000 outputs, or with 1,000 digits, takes a second or two. Networks whose loops all
-cross are the slow case: 300 splitters wired at random take a second, and 1,000 take over a minute.
+A ratio with 10,000 outputs takes a second or two, and one of two 1,000-digit numbers takes about
+five. Networks whose loops all cross are the slow case: 300 splitters wired at random take a second,
+600 take 15 seconds, and 1,000 take two minutes.
 
 ## What's sure
 
@@ -122,7 +123,8 @@ stop the program.
 - That a valid command gets as far as its report, and isn't refused with 2.
 - Which text counts as a number, and that ratios and fractions are in lowest terms.
 - Reading and writing wiring. Drawn networks, with odd names and belts that have their own
-  capacities, are written and read back.
+  capacities, are written and read back. With any character put in a name, or any line ending after
+  a comment, they're read as they were meant or else refused.
 - Writing a load, a rate or a capacity as a decimal, and putting the report together: the tables'
   rows, the rate that they're shown at, and the lines on jams, overloads and the safe rate. Tests
   read the reports of drawn networks back, and check that the printed numbers agree.
