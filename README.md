@@ -66,6 +66,9 @@ The report is like the one above, and ends with any jams and overloads:
     Jam: the loop through m takes in 1/2 of the input and can never release it.
     No input rate is safe, because of the jam.
 
+Goods don't back up. A splitter divides evenly even if one of its belts is overloaded or leads to a
+jam, so a load is what that belt would have to carry.
+
 | Option | Meaning |
 |-|-|
 | `-r`, `--rate RATE` | Show the loads at this input rate, in place of the highest safe one. |
