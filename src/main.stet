@@ -5,6 +5,7 @@ import system
 import ./construct
 import ./flow { Flow, solve }
 import ./fraction { Fraction }
+import ./mergers { MergerLimit }
 import ./network { Capacity, default_capacity }
 import ./ratio { Ratio }
 import ./report { Report }
@@ -12,8 +13,9 @@ import ./wiring
 
 // Builds networks of splitters that divide a belt in an exact ratio, and finds overloads and jams.
 data Options {
-  rate: Fraction?,      // show the loads at this input rate, in place of the highest safe one
-  capacity: Capacity?,  // what a belt can carry, unless it has its own capacity (default: 60)
+  rate: Fraction?,       // show the loads at this input rate, in place of the highest safe one
+  capacity: Capacity?,   // what a belt can carry, unless it has its own capacity (default: 60)
+  merger: MergerLimit?,  // the most belts that a merger can take, 2 or more (default: no limit)
   command: Command,
 }
 
@@ -29,25 +31,36 @@ data Build {
 Build is cli.Cli { wiring as "-w --wiring" }
 
 Options is cli.Cli {
-  rate as "-r --rate RATE", capacity as "-c --capacity RATE", command as "COMMAND"
+  rate as "-r --rate RATE"
+  capacity as "-c --capacity RATE"
+  merger as "-m --merger N"
+  command as "COMMAND"
 }
 
-const jam_or_overload: u8 = 1
+const unsound_network: u8 = 1
 const bad_input: u8 = 2
 const lost_output: u8 = 3
 
 fn main() -> u8 {
-  // Once there's a report, the exit code says whether there's a jam or an overload.
-  claim every report.describe(flow, rate) returned _ {
-    result == if io.with_stdout failed _ { 3 } else if report.is_sound(flow, rate) { 0 } else { 1 }
+  // Once there's a report, the exit code says whether there's a jam, an overload or a merger with
+  // too many belts.
+  claim every report.describe(flow, rate, limit) returned _ {
+    result
+      == if io.with_stdout failed _ {
+        3
+      } else if report.is_sound(flow, rate, limit) {
+        0
+      } else {
+        1
+      }
   }
 
   // Output that's lost never looks like a success, even if it's only the wiring.
   claim if io.with_stdout failed _ { result == 3 }
 
-  // A report is for the rate that was typed.
-  claim before report.describe(_, rate) {
-    last cli.read<Options> returned options and rate == options.rate
+  // A report is for the rate and the merger limit that were typed.
+  claim before report.describe(_, rate, limit) {
+    last cli.read<Options> returned options and rate == options.rate and limit == options.merger
   }
 
   // A command line that's understood is carried out, and its command chooses the exit code.
@@ -83,7 +96,7 @@ spec fn is_as_asked(flow: Flow, target: Str, given: Capacity?) -> Bool {
 
 fn build(target: Str, how: Build, options: Options) -> u8 {
   // The network that's described or written is for the ratio and the capacity that were typed.
-  claim before report.describe(flow, _) { is_as_asked(flow, target, options.capacity) }
+  claim before report.describe(flow, _, _) { is_as_asked(flow, target, options.capacity) }
   claim before wiring.write(network) {
     last construct.build returned design
       and identical(network, design.flow.network)
@@ -103,12 +116,12 @@ fn build(target: Str, how: Build, options: Options) -> u8 {
   wanted = ratio.parse(target) catch problem { return complain(bad_input, problem.message) }
   design = construct.build(wanted, options.capacity else default_capacity())
   if how.wiring { return print(wiring.write(design.flow.network), 0) }
-  print_report(report.describe_design(wanted, design, options.rate))
+  print_report(report.describe_design(wanted, design, options.rate, options.merger))
 }
 
 fn check(file: cli.FileOrDash, options: Options) -> u8 {
   // The network that's described is the one that was read, but for any --capacity.
-  claim before report.describe(flow, _) {
+  claim before report.describe(flow, _, _) {
     last wiring.parse returned given
       and flow.network.machines == given.machines
       and flow.network.belts == given.belts
@@ -127,11 +140,11 @@ fn check(file: cli.FileOrDash, options: Options) -> u8 {
   }
 
   if options.capacity is some(capacity) { network.capacity = capacity }
-  print_report(report.describe(solve(network), options.rate))
+  print_report(report.describe(solve(network), options.rate, options.merger))
 }
 
 fn print_report(found: Report) -> u8 {
-  print(found.text, if found.is_sound { 0 } else { jam_or_overload })
+  print(found.text, if found.is_sound { 0 } else { unsound_network })
 }
 
 fn print(text: Str, exit_code: u8) -> u8 {

@@ -257,3 +257,76 @@ test "a comment that ends with a lone CR doesn't hide the next line" with scenar
       == refused("line 2: a line has to end with LF or CR LF")
   })
 }
+
+test "check names a merger with too many belts, after any overloads" with scenarios {
+  level = """
+    input ore -> s
+    split s -> m, m, t
+    split t -> m, side
+    merge idle -> m
+    merge m -> main @45
+    output main
+    output side
+
+    """
+
+  stdout = """
+    Wiring
+      capacity 60
+      input ore -> s
+      split s -> m, m, t
+      split t -> m, side
+      merge idle -> m
+      merge m -> main @45
+      output main
+      output side
+
+    Belts at an input rate of 60
+      belt       share of input  load  capacity
+      ore -> s   1               60    60        full
+      s -> m     1/3             20    60
+      s -> m     1/3             20    60
+      s -> t     1/3             20    60
+      t -> m     1/6             10    60
+      t -> side  1/6             10    60
+      idle -> m  0               0     60
+      m -> main  5/6             50    45        OVERLOADED
+
+    Outputs
+      output  share of input  rate
+      main    5/6             50
+      side    1/6             10
+
+    Overload: m -> main needs to carry 50, but its capacity is 45.
+    Too many belts: m takes 4, but a merger can take 3.
+    Highest safe input rate: 54, limited by m -> main.
+
+    """
+
+  with_tool(() => {
+    write_file("level.txt", level)
+    expect run_command("check level.txt --merger 3 --rate 60")
+      == CommandResult { exit_code: 1, stdout }
+  })
+}
+
+test "too many belts is a failure by itself, and just enough isn't" with scenarios {
+  network = "input a -> s\nsplit s -> m, m, m\nmerge m -> b\noutput b"
+  with_tool(() => {
+    expect run_command("check - -m 2", input: network).exit_code == 1
+
+    plain = run_command("check -", input: network)
+    expect plain.exit_code == 0
+    expect run_command("check - -m 3", input: network) == plain
+    expect run_command("check - -m {"9".repeat(30)}", input: network) == plain
+  })
+}
+
+test "--merger has to be a whole number, 2 or more" with scenarios {
+  command = each("build 2/7 --merger", "check halves -m")
+  with_tool(() => {
+    result = run_command("{command} {each("1", "0", "-3", "2.5", "3.0", "6/2", "+3", "x", "")}")
+    expect result.exit_code == 2 and result.stdout == ""
+    expect result.stderr.lines()[0].contains("--merger")
+  })
+}

@@ -93,6 +93,16 @@ pub fn Network.belts_by_source(self) -> List<List<Belt>> {
   leaving
 }
 
+// For each machine, how many belts lead to it.
+pub fn Network.belts_taken(self) -> List<Int> {
+  claim result.size == @machines.size
+  claim every at, count in result { count == @belts.count(belt => belt.to == at) }
+
+  var counts = List.filled(@machines.size, 0)
+  for belt in @belts { counts[belt.to] += 1 }
+  counts
+}
+
 pub fn Network.capacity_of(self, belt: Belt) -> Capacity { belt.capacity else @capacity }
 
 // The positions of the machines of one kind, in order.

@@ -5,15 +5,18 @@ import ./capacity { Strain, full_belts, overloaded_belts, overloads, safe_rate, 
 import ./construct { Design }
 import ./flow { Flow, Jam }
 import ./fraction { Fraction }
+import ./mergers { MergerLimit, Oversized }
 import ./network { Belt, Network }
 import ./ratio { Ratio }
 import ./wiring
 
 pub data Report { text: Text, is_sound: Bool }
 
-// A network is sound if it has no jam, and no overloaded belt at the rate that was asked for.
-pub spec fn is_sound(flow: Flow, asked_rate: Fraction?) -> Bool {
+// A network is sound if it has no jam, no merger with too many belts, and no overloaded belt at the
+// rate that was asked for.
+pub spec fn is_sound(flow: Flow, asked_rate: Fraction?, limit: MergerLimit?) -> Bool {
   not flow.is_jammed()
+    and mergers.all_fit(flow.network, limit)
     and if asked_rate is some(rate) {
       every belt in flow.network.belts { not overloads(flow, belt, rate) }
     }
@@ -21,8 +24,8 @@ pub spec fn is_sound(flow: Flow, asked_rate: Fraction?) -> Bool {
 
 // Loads are shown at the rate that was asked for, or else at the highest safe one. With neither,
 // there are only shares.
-pub fn describe(flow: Flow, asked_rate: Fraction?) -> Report {
-  claim result.is_sound == is_sound(flow, asked_rate)
+pub fn describe(flow: Flow, asked_rate: Fraction?, limit: MergerLimit? = none) -> Report {
+  claim result.is_sound == is_sound(flow, asked_rate, limit)
 
   safe = safe_rate(flow)
   rate = asked_rate else safe
@@ -38,13 +41,24 @@ pub fn describe(flow: Flow, asked_rate: Fraction?) -> Report {
     for belt in overloaded_belts(flow, shown) { problems.push(overload_line(flow, belt, shown)) }
   }
 
+  if limit is some(most) {
+    for merger in mergers.oversized(flow.network, most) {
+      problems.push(oversized_line(flow.network, merger, most))
+    }
+  }
+
   for problem in problems { text.add("{problem}\n") }
   text.add("{safe_rate_line(flow, safe)}\n")
   Report { text, is_sound: problems.is_empty() }
 }
 
-pub fn describe_design(ratio: Ratio, design: Design, asked_rate: Fraction?) -> Report {
-  claim result.is_sound == is_sound(design.flow, asked_rate)
+pub fn describe_design(
+  ratio: Ratio,
+  design: Design,
+  asked_rate: Fraction?,
+  limit: MergerLimit?,
+) -> Report {
+  claim result.is_sound == is_sound(design.flow, asked_rate, limit)
 
   Design { tree, flow } = design
   splitters = flow.network.all_of(:split).size.with_noun("splitter", "splitters")
@@ -55,7 +69,7 @@ pub fn describe_design(ratio: Ratio, design: Design, asked_rate: Fraction?) -> R
     "The tree sends {tree.spare} of its {tree.parts} equal parts back to the entrance."
   }
 
-  report = describe(flow, asked_rate)
+  report = describe(flow, asked_rate, limit)
   Report {
     ..report,
     text: "Ratio {ratio}, with {splitters} and {mergers}.\n{loop_back}\n\n{report.text}",
@@ -150,6 +164,11 @@ fn overload_line(flow: Flow, belt: Belt, rate: Fraction) -> Text {
   load = flow.load_on(belt, rate).readable()
   capacity = flow.network.capacity_of(belt).readable()
   "Overload: {name} needs to carry {load}, but its capacity is {capacity}."
+}
+
+fn oversized_line(network: Network, merger: Oversized, limit: MergerLimit) -> Text {
+  name = network.machines[merger.machine].name
+  "Too many belts: {name} takes {merger.belts}, but a merger can take {limit}."
 }
 
 fn safe_rate_line(flow: Flow, safe: Fraction?) -> Text {

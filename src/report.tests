@@ -1,6 +1,6 @@
 // These tests go by the printed report, as the user would.
 import ./flow { solve }
-import ./samples { Sketch, Stations, network_of, sketched }
+import ./samples { Sketch, Stations, at_most, network_of, sketched }
 
 // The cells of each row below the headings of the table whose title starts like this.
 fn rows_of(report: Str, title: Str) -> List<List<Text>> {
@@ -121,4 +121,46 @@ test "each jam gets a line, which leaves out the loop that only leads to it" {
     "alone takes in 1/4 of the input and can never release it.",
     "u, n, fork takes in 3/4 of the input and can never release it.",
   ]
+}
+
+test "a limit adds a line for each merger that's over it, and changes nothing else" (
+  stations: Stations,
+  sketch: Sketch,
+  sevenths: u16,
+) {
+  flow = solve(each(network_of(stations), sketched(sketch)))
+  plain = describe(flow, rate_of(sevenths))
+  belts = rows_of(plain.text, "Belts")
+  for most in 2..=5 {
+    var lines = plain.text.lines().map(line => "{line}\n"), is_sound = plain.is_sound
+    for line in lines_after(plain.text, "  merge ") {
+      name = line.cut(' ').0
+      count = belts.count(row => row[0].ends_with(" -> {name}"))
+      if count <= most { continue }
+      complaint = "Too many belts: {name} takes {count}, but a merger can take {most}.\n"
+      lines.insert(lines.size - 1, complaint)
+      is_sound = false
+    }
+
+    expect describe(flow, rate_of(sevenths), at_most(most))
+      == Report { text: lines.join(""), is_sound }
+  }
+}
+
+test "a belt counts even if it's empty, is the merger's own or runs beside another" {
+  network = wiring.parse("""
+    merge z -> z
+    input in -> s
+    split s -> a, a
+    merge a -> a
+    split idle -> z, z, z
+    """)
+
+  expect describe(solve(network), none, at_most(2)).text.ends_with("""
+    Jam: the loop through a takes in all of the input and can never release it.
+    Too many belts: z takes 4, but a merger can take 2.
+    Too many belts: a takes 3, but a merger can take 2.
+    No input rate is safe, because of the jam.
+
+    """)
 }

@@ -1,6 +1,7 @@
 // Turns generated values into networks of any legal shape, for the other modules' tests.
 import big { Nat }
 import ./fraction { Fraction }
+import ./mergers { MergerLimit }
 import ./network { Belt, Capacity, Kind, Machine, Network }
 import ./wiring
 
@@ -82,6 +83,8 @@ fn capacity_of(amount: Amount) -> Capacity {
 }
 
 fn beyond_u64(number: u64) -> Nat { Nat.from_u64(number).shl(64).add(Nat.from_u64(1)) }
+
+pub fn at_most(belts: Int) -> MergerLimit { MergerLimit.parse("{belts}") else panic("not a limit") }
 
 // The machines that goods at `start` can get to, including itself.
 pub fn reached_from(network: Network, start: Int) -> Set<Int> {
