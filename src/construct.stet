@@ -1,7 +1,9 @@
 // Wires up the network for a ratio, solves it like any other, and checks what it delivers.
 import big { Nat }
+import ./chains { chain_mergers }
 import ./flow { Flow, solve }
 import ./fraction { divide_exactly }
+import ./mergers { MergerLimit }
 import ./network { Belt, Capacity, Kind, Machine, Network }
 import ./ratio { Ratio }
 import ./tree { Tree, plan }
@@ -23,12 +25,15 @@ pub spec fn has_capacity(network: Network, capacity: Capacity) -> Bool {
   network.capacity == capacity and every belt in network.belts { belt.capacity is none }
 }
 
-pub fn build(ratio: Ratio, capacity: Capacity) -> Design {
+pub fn build(ratio: Ratio, capacity: Capacity, limit: MergerLimit?) -> Design {
   claim has_shares(result.flow, ratio)
   claim has_capacity(result.flow.network, capacity)
 
   tree = plan(ratio)
-  flow = solve(wire(ratio, tree, capacity))
+  var network = wire(ratio, tree, capacity)
+  if limit is some(most) { network = chain_mergers(network, most) }
+
+  flow = solve(network)
   if not delivers(flow, ratio) { panic("the network doesn't deliver the ratio") }
   Design { tree, flow }
 }

@@ -1,10 +1,14 @@
 import ./capacity { safe_rate }
 import ./fraction { Fraction }
+import ./model { lines_of }
 import ./network { default_capacity }
 import ./ratio
+import ./samples { at_most }
 import ./wiring
 
-fn built(text: Str) -> Flow { build(ratio.parse(text), default_capacity()).flow }
+fn built(text: Str, limit: MergerLimit? = none) -> Flow {
+  build(ratio.parse(text), default_capacity(), limit).flow
+}
 
 test "two sevenths loops one eighth back" {
   expect wiring.write(built("2/7").network) == """
@@ -32,8 +36,7 @@ test "the check refuses a network for another ratio" {
 }
 
 // Goes by the printed wiring, as the user would.
-fn expect_a_good_network(parts: [Int]) {
-  original = built(parts.map(part => "{part}").join(":"))
+fn expect_a_good_network(original: Flow, parts: [Int]) {
   flow = solve(wiring.parse(wiring.write(original.network)))
   network = flow.network
   expect network.machines == original.network.machines and network.belts == original.network.belts
@@ -57,16 +60,31 @@ fn expect_a_good_network(parts: [Int]) {
   }
 }
 
+// Builds the ratio with each choice of options, and compares what they do with the model.
+fn expect_good_networks(parts: [Int]) {
+  text = parts.map(part => "{part}").join(":")
+  plain = built(text)
+  expect_a_good_network(plain, parts)
+  lines = lines_of(wiring.write(plain.network))
+  for most in 2..=4 {
+    chained = built(text, at_most(most))
+    expect_a_good_network(chained, parts)
+    expect lines_of(wiring.write(chained.network)) == model.with_chains(lines, most)
+    expect chained.network.belts_taken().all(count => count <= most)
+    expect safe_rate(chained) == safe_rate(plain)
+  }
+}
+
 test "every share up to sixtieths is delivered" {
   for total in 1..=60 {
-    for part in 0..=total { expect_a_good_network([part, total - part]) }
+    for part in 0..=total { expect_good_networks([part, total - part]) }
   }
 }
 
 test "every small ratio of three is delivered" {
   for a in 0..10 {
     for b in 0..10 {
-      for c in 1..10 { expect_a_good_network([a, b, c]) }
+      for c in 1..10 { expect_good_networks([a, b, c]) }
     }
   }
 }
@@ -74,7 +92,7 @@ test "every small ratio of three is delivered" {
 type Parts = List<u32> where 1 <= it.size <= 6
 
 test "any ratio is delivered" (others: Parts, last: u32) {
-  expect_a_good_network(others.map(part => Int(part)) + [Int(last) + 1])
+  expect_good_networks(others.map(part => Int(part)) + [Int(last) + 1])
 }
 
 test "a ratio can be far beyond an Int" {

@@ -114,7 +114,7 @@ fn build(target: Str, how: Build, options: Options) -> u8 {
   }
 
   wanted = ratio.parse(target) catch problem { return complain(bad_input, problem.message) }
-  design = construct.build(wanted, options.capacity else default_capacity())
+  design = construct.build(wanted, options.capacity else default_capacity(), options.merger)
   if how.wiring { return print(wiring.write(design.flow.network), 0) }
   print_report(report.describe_design(wanted, design, options.rate, options.merger))
 }

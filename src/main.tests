@@ -330,3 +330,40 @@ test "--merger has to be a whole number, 2 or more" with scenarios {
     expect result.stderr.lines()[0].contains("--merger")
   })
 }
+
+test "--merger makes a chain of the entrance" with scenarios {
+  stdout = """
+    capacity 60
+    input in -> entrance.1
+    merge entrance.1 -> entrance.2
+    merge entrance.2 -> entrance
+    merge entrance -> s1
+    split s1 -> s2, m2
+    split s2 -> s3, m2
+    split s3 -> s4, entrance.1
+    split s4 -> entrance.2, entrance, out1
+    merge m2 -> out2
+    output out1
+    output out2
+
+    """
+
+  with_tool(() => {
+    expect run_command("build 1/19 -m 2 --wiring") == CommandResult { stdout }
+  })
+}
+
+test "build counts the mergers in its chains" with scenarios {
+  with_tool(() => {
+    result = run_command("build 1/19 -m 2")
+    expect result.exit_code == 0
+    expect result.stdout.starts_with("Ratio 1:18, with 4 splitters and 4 mergers.\n")
+  })
+}
+
+test "a limit that no merger is over changes nothing" with scenarios {
+  limit = each("8", "9223372036854775807", "9223372036854775808", "18446744073709551618")
+  with_tool(() => {
+    expect run_command("build 1/1000 -m {limit}") == run_command("build 1/1000")
+  })
+}
