@@ -8,7 +8,10 @@ import ./network { Belt, Capacity, Kind, Machine, Network }
 import ./ratio { Ratio }
 import ./tree { Tree, plan }
 
-pub data Design { tree: Tree, flow: Flow }
+// Where the tree's spare parts join the new goods.
+pub type LoopBack = nothing | to_entrance | to_branches
+
+pub data Design { tree: Tree, loop_back: LoopBack, flow: Flow }
 
 // There's an output for each part of the ratio, in order, and it gets part / total of the input.
 pub spec fn has_shares(flow: Flow, ratio: Ratio) -> Bool {
@@ -25,17 +28,24 @@ pub spec fn has_capacity(network: Network, capacity: Capacity) -> Bool {
   network.capacity == capacity and every belt in network.belts { belt.capacity is none }
 }
 
-pub fn build(ratio: Ratio, capacity: Capacity, limit: MergerLimit?) -> Design {
+pub fn build(ratio: Ratio, capacity: Capacity, is_full: Bool, limit: MergerLimit?) -> Design {
   claim has_shares(result.flow, ratio)
   claim has_capacity(result.flow.network, capacity)
 
   tree = plan(ratio)
-  var network = wire(ratio, tree, capacity)
+  loop_back = loop_back_for(not tree.spare.is_zero(), is_full)
+  var network = wire(ratio, tree, loop_back, capacity)
   if limit is some(most) { network = chain_mergers(network, most) }
 
   flow = solve(network)
   if not delivers(flow, ratio) { panic("the network doesn't deliver the ratio") }
-  Design { tree, flow }
+  Design { tree, loop_back, flow }
+}
+
+table loop_back_for(has_spare: Bool, is_full: Bool) -> LoopBack {
+  false | _     => :nothing
+  true  | false => :to_entrance
+  true  | true  => :to_branches
 }
 
 fn delivers(flow: Flow, ratio: Ratio) -> Bool {
@@ -52,6 +62,7 @@ fn delivers(flow: Flow, ratio: Ratio) -> Bool {
 }
 
 // A network that's being wired. A belt that leads nowhere yet is known by the machine it leaves.
+// A machine's belts are printed in the order that they were connected.
 type Draft { machines: List<Machine> = [], belts: List<Belt> = [] }
   claim every belt in @belts { belt.capacity is none }
 
@@ -66,20 +77,37 @@ fn Draft.connect(edit self, sources: [Size], to: Size) {
   for from in sources { @belts.push(Belt { from, to }) }
 }
 
-fn wire(ratio: Ratio, tree: Tree, capacity: Capacity) -> Network {
+// Adds a merger only if there are several belts, and returns the belt that's left, if any.
+fn Draft.gather(edit self, name: Text, sources: [Size]) -> List<Size> {
+  if sources.size > 1 { [@add(:merge, name, sources)] } else { sources }
+}
+
+fn Draft.targets_of(self, machine: Size) -> List<Size> {
+  @belts.filter(belt => belt.from == machine).map(belt => belt.to)
+}
+
+fn wire(ratio: Ratio, tree: Tree, loop_back: LoopBack, capacity: Capacity) -> Network {
   claim has_capacity(result, capacity)
 
   var draft = Draft {}
   input = draft.add(:input, "in", [])
-  entrance = if tree.spare.is_zero() { input } else { draft.add(:merge, "entrance", [input]) }
+  root = if loop_back == :to_entrance { draft.add(:merge, "entrance", [input]) } else { input }
 
-  var dealt = grow_tree(edit draft, entrance, tree, ratio.parts + [tree.spare])
-  draft.connect(dealt.pop() else panic("no belts were dealt for the spare parts"), entrance)
-  for nth, edit sources in dealt {
-    if sources.size > 1 { sources = [draft.add(:merge, "m{nth + 1}", sources)] }
+  var dealt = grow_tree(edit draft, root, tree, loop_back, ratio.parts + [tree.spare])
+  spare = dealt.pop() else panic("no belts were dealt for the spare parts")
+  match loop_back {
+    :nothing | :to_entrance => {
+      draft.connect(spare, root)
+      add_outputs(edit draft, dealt, doubled: none)
+    }
+    :to_branches => {
+      first_splitter = draft.targets_of(root)[0]
+      returned = draft.gather("back", spare)
+      spread = draft.add(:split, "spread", returned)
+      add_outputs(edit draft, dealt, doubled: first_splitter)
+      for target in draft.targets_of(first_splitter) { draft.connect([spread], target) }
+    }
   }
-
-  for nth, sources in dealt { _ = draft.add(:output, "out{nth + 1}", sources) }
 
   Network(draft.machines, draft.belts.sorted_by(belt => belt.from), capacity) catch _ {
     panic("the tree isn't a legal network")
@@ -87,14 +115,22 @@ fn wire(ratio: Ratio, tree: Tree, capacity: Capacity) -> Network {
 }
 
 // Adds the splitters a row at a time, and returns the belts that each destination is dealt.
-fn grow_tree(edit draft: Draft, root: Size, tree: Tree, take owed: List<Nat>) -> List<List<Size>> {
+fn grow_tree(
+  edit draft: Draft,
+  root: Size,
+  tree: Tree,
+  loop_back: LoopBack,
+  take owed: List<Nat>,
+) -> List<List<Size>> {
   var dealt = List.filled(owed.size, List<Size>())
   var loose: List<Size> = [root], belt_size = tree.parts, splitter_count = 0
   deal(edit loose, belt_size, edit owed, edit dealt)
-  for ways in tree.rows {
+  for row, ways in tree.rows {
+    is_joined = loop_back == :to_branches and row == 1
     for source in replace(edit loose, []) {
       splitter_count += 1
-      splitter = draft.add(:split, "s{splitter_count}", [source])
+      feeder = if is_joined { draft.add(:merge, "j{splitter_count}", [source]) } else { source }
+      splitter = draft.add(:split, "s{splitter_count}", [feeder])
       loose.grow_by(Int(ways), splitter)
     }
 
@@ -117,4 +153,24 @@ fn deal(edit loose: List<Size>, belt_size: Nat, edit owed: [Nat], edit dealt: [L
   }
 
   loose.remove_range(0, taken)
+}
+
+// Adds the outputs' mergers, and then the outputs. Each belt from the machine `doubled` is going to
+// have another beside it, so it needs a merger even if it's its output's only belt.
+fn add_outputs(edit draft: Draft, take dealt: List<List<Size>>, doubled: Size?) {
+  var postponed = List<(Size, Size)>()
+  for nth, edit sources in dealt {
+    name = "m{nth + 1}"
+    if sources is [source] and source == doubled {
+      merger = draft.add(:merge, name, [])
+      postponed.push((source, merger))
+      sources = [merger]
+    } else {
+      sources = draft.gather(name, sources)
+    }
+  }
+
+  // These keep the places that belts straight to their outputs would have, at the end of the line.
+  for (source, merger) in postponed { draft.connect([source], merger) }
+  for nth, sources in dealt { _ = draft.add(:output, "out{nth + 1}", sources) }
 }

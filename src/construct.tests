@@ -1,13 +1,13 @@
 import ./capacity { safe_rate }
 import ./fraction { Fraction }
-import ./model { lines_of }
+import ./model
 import ./network { default_capacity }
 import ./ratio
 import ./samples { at_most }
 import ./wiring
 
-fn built(text: Str, limit: MergerLimit? = none) -> Flow {
-  build(ratio.parse(text), default_capacity(), limit).flow
+fn built(text: Str, is_full: Bool = false, limit: MergerLimit? = none) -> Flow {
+  build(ratio.parse(text), default_capacity(), is_full, limit).flow
 }
 
 test "two sevenths loops one eighth back" {
@@ -64,16 +64,24 @@ fn expect_a_good_network(original: Flow, parts: [Int]) {
 fn expect_good_networks(parts: [Int]) {
   text = parts.map(part => "{part}").join(":")
   plain = built(text)
-  expect_a_good_network(plain, parts)
-  lines = lines_of(wiring.write(plain.network))
-  for most in 2..=4 {
-    chained = built(text, at_most(most))
-    expect_a_good_network(chained, parts)
-    expect lines_of(wiring.write(chained.network)) == model.with_chains(lines, most)
-    expect chained.network.belts_taken().all(count => count <= most)
-    expect safe_rate(chained) == safe_rate(plain)
+  full = built(text, is_full: true)
+  expect lines_in(full) == model.for_a_full_belt(lines_in(plain))
+  expect safe_rate(full) == Fraction.whole(60)
+
+  for is_full in [false, true] {
+    unlimited = if is_full { full } else { plain }
+    expect_a_good_network(unlimited, parts)
+    for most in 2..=4 {
+      chained = built(text, is_full, at_most(most))
+      expect_a_good_network(chained, parts)
+      expect lines_in(chained) == model.with_chains(lines_in(unlimited), most)
+      expect chained.network.belts_taken().all(count => count <= most)
+      expect safe_rate(chained) == safe_rate(unlimited)
+    }
   }
 }
+
+fn lines_in(flow: Flow) -> List<model.Line> { model.lines_of(wiring.write(flow.network)) }
 
 test "every share up to sixtieths is delivered" {
   for total in 1..=60 {
@@ -96,7 +104,8 @@ test "any ratio is delivered" (others: Parts, last: u32) {
 }
 
 test "a ratio can be far beyond an Int" {
-  flow = built("1/1000000000000000000000000000057")
+  limit: MergerLimit? = each(none, at_most(2))
+  flow = built("1/1000000000000000000000000000057", each(false, true), limit)
   expect flow.share_into(flow.network.all_of(:output)[0]).exact()
     == "1/1000000000000000000000000000057"
 }

@@ -25,10 +25,11 @@ type Command =
   | check(file: cli.FileOrDash)  // check the network in a file, or - for standard input
 
 data Build {
+  full: Bool,    // take a full belt, by joining returned goods after the first splitter
   wiring: Bool,  // print only the wiring, which check can read
 }
 
-Build is cli.Cli { wiring as "-w --wiring" }
+Build is cli.Cli { full as "-f --full", wiring as "-w --wiring" }
 
 Options is cli.Cli {
   rate as "-r --rate RATE"
@@ -114,7 +115,8 @@ fn build(target: Str, how: Build, options: Options) -> u8 {
   }
 
   wanted = ratio.parse(target) catch problem { return complain(bad_input, problem.message) }
-  design = construct.build(wanted, options.capacity else default_capacity(), options.merger)
+  design =
+    construct.build(wanted, options.capacity else default_capacity(), how.full, options.merger)
   if how.wiring { return print(wiring.write(design.flow.network), 0) }
   print_report(report.describe_design(wanted, design, options.rate, options.merger))
 }

@@ -31,6 +31,11 @@ fn redirect(edit lines: [Line], belts: [(Int, Int)], name: Str) {
   for (row, place) in belts { lines[row].targets[place] = name }
 }
 
+fn redirect_all(edit lines: [Line], old_name: Str, name: Str) {
+  belts = belts_into(lines, old_name)
+  redirect(edit lines, belts, name)
+}
+
 pub fn with_chains(original: [Line], most: Int) -> List<Line> {
   var lines = copy original
   for line in original {
@@ -48,4 +53,25 @@ pub fn with_chains(original: [Line], most: Int) -> List<Line> {
   }
 
   lines
+}
+
+pub fn for_a_full_belt(original: [Line]) -> List<Line> {
+  spare_count = belts_into(original, "entrance").size - 1
+  if spare_count < 1 { return original }
+
+  var lines = original.filter(line => line.name != "entrance")
+  lines[position(lines, "in")].targets = ["s1"]
+  redirect_all(edit lines, "entrance", if spare_count == 1 { "spread" } else { "back" })
+  for target in original[position(original, "s1")].targets {
+    if target.starts_with("m") { continue }
+    name = target.replace("s", "j").replace("out", "m")
+    redirect_all(edit lines, target, name)
+    lines.insert(position(lines, target), merger(name, target))
+  }
+
+  if spare_count > 1 { lines.push(merger("back", "spread")) }
+  lines.push(Line { ..lines[position(lines, "s1")], name: "spread" })
+
+  // The outputs' mergers go after the other machines, in order, and the outputs go last.
+  lines.sorted_by(line => (line.kind == "output", line.name.trim_prefix("m").to_int() else 0))
 }

@@ -60,19 +60,20 @@ pub fn describe_design(
 ) -> Report {
   claim result.is_sound == is_sound(design.flow, asked_rate, limit)
 
-  Design { tree, flow } = design
+  Design { tree, loop_back, flow } = design
   splitters = flow.network.all_of(:split).size.with_noun("splitter", "splitters")
   mergers = flow.network.all_of(:merge).size.with_noun("merger", "mergers")
-  loop_back = if tree.spare.is_zero() {
-    "Nothing loops back."
-  } else {
-    "The tree sends {tree.spare} of its {tree.parts} equal parts back to the entrance."
+  spare = "{tree.spare} of its {tree.parts} equal parts"
+  returned = match loop_back {
+    :nothing => "Nothing loops back."
+    :to_entrance => "The tree sends {spare} back to the entrance."
+    :to_branches => "The tree sends {spare} back to its first branches."
   }
 
   report = describe(flow, asked_rate, limit)
   Report {
     ..report,
-    text: "Ratio {ratio}, with {splitters} and {mergers}.\n{loop_back}\n\n{report.text}",
+    text: "Ratio {ratio}, with {splitters} and {mergers}.\n{returned}\n\n{report.text}",
   }
 }
 
