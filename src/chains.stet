@@ -3,6 +3,11 @@ import ./mergers { MergerLimit }
 import ./network { Belt, Machine, Network }
 
 pub fn chain_mergers(take network: Network, limit: MergerLimit) -> Network {
+  claim result.capacity == (old network).capacity
+  claim if every belt in (old network).belts { belt.capacity is none } {
+    every belt in result.belts { belt.capacity is none }
+  }
+
   // No merger can be over a limit that's beyond an Int.
   most = limit.belts.to_integer().to_int() else return network
 

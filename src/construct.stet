@@ -1,8 +1,11 @@
 // Wires up the network for a ratio, solves it like any other, and checks what it delivers.
+part proofs/construct
+
 import big { Nat }
+import ./capacity { fills, overloads, safe_rate }
 import ./chains { chain_mergers }
-import ./flow { Flow, solve }
-import ./fraction { divide_exactly }
+import ./flow { Flow, goods_are_conserved, solve }
+import ./fraction { Fraction, divide_exactly }
 import ./mergers { MergerLimit }
 import ./network { Belt, Capacity, Kind, Machine, Network }
 import ./ratio { Ratio }
@@ -28,9 +31,31 @@ pub spec fn has_capacity(network: Network, capacity: Capacity) -> Bool {
   network.capacity == capacity and every belt in network.belts { belt.capacity is none }
 }
 
+// No belt carries more than the input does.
+pub spec fn takes_a_full_belt(flow: Flow) -> Bool {
+  every belt in flow.network.belts { flow.sent[belt.from].value() <= flow.supply.value() }
+}
+
+// The busiest belt carries parts / total of the input.
+pub spec fn has_peak(flow: Flow, parts: Int, total: Int) -> Bool {
+  peak = parts * flow.supply.value()
+  flow.network.belts.all(belt => flow.sent[belt.from].value() * total <= peak)
+    and flow.network.belts.any(belt => flow.sent[belt.from].value() * total == peak)
+}
+
 pub fn build(ratio: Ratio, capacity: Capacity, is_full: Bool, limit: MergerLimit?) -> Design {
   claim has_shares(result.flow, ratio)
   claim has_capacity(result.flow.network, capacity)
+  claim mergers.all_fit(result.flow.network, limit)
+  claim if is_full { takes_a_full_belt(result.flow) }
+
+  // The limit has no say in how busy the busiest belt is.
+  claim result.tree == plan(ratio)
+  claim has_peak(
+    result.flow,
+    busiest_parts(ratio, result.tree, is_full).value(),
+    ratio.total.value(),
+  )
 
   tree = plan(ratio)
   loop_back = loop_back_for(not tree.spare.is_zero(), is_full)
@@ -39,6 +64,14 @@ pub fn build(ratio: Ratio, capacity: Capacity, is_full: Bool, limit: MergerLimit
 
   flow = solve(network)
   if not delivers(flow, ratio) { panic("the network doesn't deliver the ratio") }
+  if not peaks_at(flow, busiest_parts(ratio, tree, is_full), ratio.total) {
+    panic("the busiest belt doesn't carry what was planned")
+  }
+
+  if limit is some(most) and not mergers.oversized(network, most).is_empty() {
+    panic("a merger still takes too many belts")
+  }
+
   Design { tree, loop_back, flow }
 }
 
@@ -46,6 +79,20 @@ table loop_back_for(has_spare: Bool, is_full: Bool) -> LoopBack {
   false | _     => :nothing
   true  | false => :to_entrance
   true  | true  => :to_branches
+}
+
+// How many of the tree's parts are on the busiest belt. The input brings the ratio's total, and an
+// entrance adds the spare ones.
+fn busiest_parts(ratio: Ratio, tree: Tree, is_full: Bool) -> Nat {
+  if is_full { ratio.total } else { tree.parts }
+}
+
+fn peaks_at(flow: Flow, parts: Nat, total: Nat) -> Bool {
+  claim result == has_peak(flow, parts.value(), total.value())
+
+  peak = parts.mul(flow.supply)
+  flow.network.belts.all(belt => flow.sent[belt.from].mul(total).compare(peak) <= 0)
+    and flow.network.belts.any(belt => flow.sent[belt.from].mul(total).compare(peak) == 0)
 }
 
 fn delivers(flow: Flow, ratio: Ratio) -> Bool {

@@ -35,6 +35,13 @@ test "the check refuses a network for another ratio" {
   expect not delivers(built("2:5"), ratio.parse(each("5:2", "2:6", "2:5:0")))
 }
 
+test "the check refuses a busiest belt that carries more or less than was planned" {
+  sevenths: u64 = each(6, 7, 8, 9)
+  (parts, total) = (Nat.from_u64(sevenths), Nat.from_u64(7))
+  expect peaks_at(built("2:5"), parts, total) == (sevenths == 8)
+  expect peaks_at(built("2:5", is_full: true), parts, total) == (sevenths == 7)
+}
+
 // Goes by the printed wiring, as the user would.
 fn expect_a_good_network(original: Flow, parts: [Int]) {
   flow = solve(wiring.parse(wiring.write(original.network)))

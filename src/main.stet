@@ -87,21 +87,30 @@ fn main() -> u8 {
   }
 }
 
-spec fn is_as_asked(flow: Flow, target: Str, given: Capacity?) -> Bool {
+spec fn is_as_asked(flow: Flow, target: Str, how: Build, options: Options) -> Bool {
   capacity = flow.network.capacity
-  is_right_capacity = if given is some(typed) { capacity == typed } else { capacity.equals(60, 1) }
-  is_right_capacity and construct.has_capacity(flow.network, capacity) and any wanted: Ratio {
-    wanted.is_written_as(target) and construct.has_shares(flow, wanted)
+  is_right_capacity = if options.capacity is some(typed) {
+    capacity == typed
+  } else {
+    capacity.equals(60, 1)
   }
+
+  is_right_capacity
+    and construct.has_capacity(flow.network, capacity)
+    and mergers.all_fit(flow.network, options.merger)
+    and (not how.full or construct.takes_a_full_belt(flow))
+    and any wanted: Ratio {
+      wanted.is_written_as(target) and construct.has_shares(flow, wanted)
+    }
 }
 
 fn build(target: Str, how: Build, options: Options) -> u8 {
-  // The network that's described or written is for the ratio and the capacity that were typed.
-  claim before report.describe(flow, _, _) { is_as_asked(flow, target, options.capacity) }
+  // The network that's described or written is for the ratio and the options that were typed.
+  claim before report.describe(flow, _, _) { is_as_asked(flow, target, how, options) }
   claim before wiring.write(network) {
     last construct.build returned design
       and identical(network, design.flow.network)
-      and is_as_asked(design.flow, target, options.capacity)
+      and is_as_asked(design.flow, target, how, options)
   }
 
   // Without a report, 0 only means that the wiring was asked for, and 1 never comes.

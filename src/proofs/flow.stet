@@ -1,7 +1,7 @@
 // What follows from a flow's equations.
 part of flow
 
-spec fn Flow.delivered(self) -> Int {
+pub spec fn Flow.delivered(self) -> Int {
   range_list(0, @received.size).sum(at => {
     if @network.machines[at].kind == :output { @received[at].value() } else { 0 }
   })
