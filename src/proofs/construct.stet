@@ -66,8 +66,6 @@ proof fn peak_sets_the_safe_rate(flow: Flow, parts: Int, total: Int, capacity: C
     } by {
       compare_through_share(load, room, flow.sent[belt.from].value(), supply, parts, total)
     }
-
-    prove load * parts == room * total
   }
 }
 

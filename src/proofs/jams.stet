@@ -56,7 +56,6 @@ proof fn only_the_input_feeds_traps(flow: Flow, machine: Int) {
   belts = flow.network.belts
   input = flow.network.input
   routes.reach_is_closed(belts, input)
-  region_balances(flow, at => not leads_to(belts, input, at))
 }
 
 // With no jam, nothing is kept beyond a dead end, and nothing leaves, so nothing enters. But every
