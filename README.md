@@ -45,6 +45,29 @@ Build it with `stet release -o out/conveyor`, and put out/ on your PATH.
 Give a ratio, such as `2:5` or `1:1.5:4`, or one share, such as `2/7` or `0.35`, which is set
 against the rest. Any number may be whole, a decimal or a fraction, of any size.
 
+### For a full belt, and small mergers
+
+Returned goods crowd the entrance, which is why that network can take only 52.5. With `--full` they
+join after the first splitter, through a splitter of their own, `spread`. Then no belt carries more
+than the input does, and the highest safe rate is a belt's whole capacity. If nothing loops back,
+`--full` changes nothing.
+
+With `--merger N`, a merger that would take more than N belts becomes a chain, such as `m2.1` and
+`m2` here. The shares and the safe rate stay the same.
+
+    $ conveyor build 2/7 --full --merger 2 --wiring
+    capacity 60
+    input in -> s1
+    split s1 -> j2, m2.1
+    merge j2 -> s2
+    split s2 -> s3, out1
+    split s3 -> spread, m2.1
+    split spread -> j2, m2
+    merge m2.1 -> m2
+    merge m2 -> out2
+    output out1
+    output out2
+
 ## Check a network of your own
 
 Write a line for each machine, in any order. This is `halves.txt`:
@@ -66,6 +89,13 @@ The report is like the one above, and ends with any jams and overloads:
     Jam: the loop through m takes in 1/2 of the input and can never release it.
     No input rate is safe, because of the jam.
 
+With `--merger N`, `check` leaves your network as it is, and names each merger that takes more than N
+belts. Every belt counts, even one that carries nothing or comes from the merger itself.
+
+    $ conveyor build 1/19 --wiring | conveyor check - --merger 3 | tail -n 2
+    Too many belts: entrance takes 4, but a merger can take 3.
+    Highest safe input rate: 47.5, limited by entrance -> s1.
+
 Goods don't back up. A splitter divides evenly even if one of its belts is overloaded or leads to a
 jam, so a load is what that belt would have to carry.
 
@@ -73,15 +103,17 @@ jam, so a load is what that belt would have to carry.
 |-|-|
 | `-r`, `--rate RATE` | Show the loads at this input rate, in place of the highest safe one. |
 | `-c`, `--capacity RATE` | What a belt can carry, unless it has an `@`. It replaces a file's `capacity` line. The default is 60. |
+| `-m`, `--merger N` | The most belts that a merger can take: a whole number, 2 or more. Without it there's no limit. |
+| `-f`, `--full` | With `build`, make a network that can take a full belt. |
 | `-w`, `--wiring` | With `build`, print only the wiring, to save, edit and `check`. |
 
-It exits with 0 if all is well, 1 for a jam or an overload, 2 for input that it can't use, and 3 if
-its output couldn't be written. If a pipe's reader stops early, as `head` does, it ends quietly with
-141 instead.
+It exits with 0 if all is well, 1 for a jam, an overload or a merger with too many belts, 2 for input
+that it can't use, and 3 if its output couldn't be written. If a pipe's reader stops early, as `head`
+does, it ends quietly with 141 instead.
 
 A ratio with 10,000 outputs takes a second or two, and one of two 1,000-digit numbers takes about
-five. Networks whose loops all cross are the slow case: 300 splitters wired at random take a second,
-600 take 15 seconds, and 1,000 take two minutes.
+five. `--merger 2` adds about half as much again. Networks whose loops all cross are the slow case:
+300 splitters wired at random take a second, 600 take 15 seconds, and 1,000 take two minutes.
 
 ## What's sure
 
@@ -90,7 +122,11 @@ stop the program.
 - The loads are steady. Each machine receives all that its belts bring, recirculated goods included,
   and passes it all on evenly, unless it's an output or is in a loop with no way out.
 - A belt carries nothing unless the input leads to it.
-- A built network has an output for each part of the ratio, and each gets exactly its share.
+- A built network has an output for each part of the ratio, and each gets exactly its share, with
+  any options.
+- With `--merger N`, no built merger takes more than N belts.
+- With `--full`, no belt carries more than the input does. Without it, a built network's busiest belt
+  carries all of the tree's parts.
 - Goods can get from each machine of a jam to every other. So a jam is one loop, and has no machine
   that only leads to it.
 
@@ -113,13 +149,17 @@ stop the program.
   out of it.
 - There's a safe rate unless there's a jam. No belt is over its capacity at or below that rate, at
   least one is full at that rate, and at any higher rate one is overloaded.
+- With `--full`, the safe rate is a belt's whole capacity. A network that's built with `--merger` has
+  the same safe rate as the one that's built without it.
+- With `--merger N`, the mergers that are found are just those that take more than N belts, in the
+  wiring's order, each with its number of belts.
 - A belt is found to be overloaded just when its load is above its capacity, and full just when the
   two are equal.
 - The shares, loads and rates that are worked out for the tables are those of the checked flow, and
   a share is written as exactly that number. These proofs stop at a row's cells.
 - The exit code is 3 if writing the report or the wiring fails. Once a report is written, it's 1 if
-  there's a jam, or an overload at the rate that you gave, and 0 if there's neither. A closed pipe
-  ends the program before it can choose a code, so its 141 is only tested.
+  there's a jam, a merger with too many belts or an overload at the rate that you gave, and
+  otherwise 0. A closed pipe ends the program before it can choose a code, so its 141 is only tested.
 
 **Only tested:**
 - That the solver, the builder and the search for loops always find an answer that passes the checks.
@@ -129,6 +169,8 @@ stop the program.
   capacities, are written and read back. With any character put in a name, or any line ending after
   a comment, they're read as they were meant or else refused.
 - Writing a load, a rate or a capacity as a decimal, and putting the report together: the tables'
-  rows, the rate that they're shown at, and the lines on jams, overloads and the safe rate. Tests
-  read the reports of drawn networks back, and check that the printed numbers agree.
+  rows, the rate that they're shown at, and the lines on jams, overloads, mergers and the safe rate.
+  Tests read the reports of drawn networks back, and check that the printed numbers agree.
 - That the tree has the fewest spare parts, and the best order for its rows of splitters.
+- The names and the order of the machines and belts that `--full` and `--merger` add. They're compared
+  with a slow model that edits the printed wiring.

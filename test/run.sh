@@ -37,6 +37,13 @@ expect_line "^  out1 +1/$digits "
 expect_exit 0 "$PROGRAM" build "$(seq -s : 1 2000)"
 expect_line '^  out2000 +2/2001 '
 
+# Both again, for a full belt and the smallest mergers. Their wiring passes check.
+for ratio in "1/$digits" "$(seq -s : 1 2000)"; do
+  "$PROGRAM" build "$ratio" --full --merger 2 --wiring > chained
+  expect_exit 0 "$PROGRAM" check chained --merger 2 --rate 60
+  expect_line '^Highest safe input rate: 60, limited by in -> s1.$'
+done
+
 # A ring of 100,000 mergers, with no way out.
 awk 'BEGIN {
   print "input in -> m0"
