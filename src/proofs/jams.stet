@@ -56,6 +56,9 @@ proof fn only_the_input_feeds_traps(flow: Flow, machine: Int) {
   belts = flow.network.belts
   input = flow.network.input
   routes.reach_is_closed(belts, input)
+
+  // What that part keeps can't be more than what enters it.
+  region_balances(flow, at => not leads_to(belts, input, at))
 }
 
 // With no jam, nothing is kept beyond a dead end, and nothing leaves, so nothing enters. But every
