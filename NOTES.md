@@ -15,6 +15,8 @@ None.
    whole capacity.
 9. With `--merger N`, no built merger takes more than N belts, and the safe rate is unchanged.
 10. `check --merger N` names exactly the mergers that take more than N belts.
+11. Each named output gets exactly the share of the part in its place.
+12. Naming the outputs changes no load, no count of machines and no safe rate.
 
 ## Other rules
 - The tree's number of equal parts is the smallest product of twos and threes that's at least the
@@ -41,7 +43,12 @@ None.
 - A jam lists only the closed loop, and not the machines that lead to it.
 - A rate that needs more than three decimal places is shown as a fraction, beside a decimal that's
   cut off and never rounded up. So a safe rate is still safe if its decimal is copied.
-- A machine's name is one word without `,`, `@`, `>` or `#`, and its case matters.
+- A machine's name is one word without `,`, `@`, `>` or `#`, and its case matters. That goes for
+  `--names` too, because of rule 7, so `iron plates` is refused and `ore,Ore` is two names.
+- `--names` is refused if two machines of the finished network would have the same name, also because
+  of rule 7. No name is reserved: `out2,out1` is allowed, and so is `entrance` if nothing loops back.
+- `--names` drops any kind of space around a name, such as a tab or a no-break space. An empty list,
+  or a comma at either end, counts as an empty name.
 - A comment's `#` begins a line or follows a space or a tab. One that touches the word before it, as
   in `lab#1`, is refused.
 - Lines end with LF or CR LF. A comment with any other line break inside it is refused.
