@@ -90,13 +90,22 @@ fn parse_target(text: Str, line: Int) -> Target {
 
 fn parse_name(name: Str, line: Int) -> Text {
   if name.is_empty() { fail Mistake { line, message: "a name is missing" } }
-  for char in name.chars {
-    if char is ',' | '@' | '>' or char.is_space() or char.is_unsafe_to_print() {
-      fail Mistake { line, message: "'{name}' isn't a name: use one word, without , @ or >" }
-    }
+  if not is_one_word(name) {
+    fail Mistake { line, message: "'{name}' isn't a name: use one word, without , @ or >" }
   }
 
   name
+}
+
+// Whether a name is safe to print, and would be read whole from a line of wiring.
+pub fn is_one_word(name: Str) -> Bool {
+  for char in name.chars {
+    if char is ',' | '@' | '>' | '#' or char.is_space() or char.is_unsafe_to_print() {
+      return false
+    }
+  }
+
+  true
 }
 
 fn parse_capacity(text: Str, line: Int) -> Capacity {
