@@ -120,6 +120,8 @@ fn belt_totals(network: Network, sent: [Nat]) -> (List<Nat>, List<Nat>) {
   (into, out_of)
 }
 
+pub fn Flow.rename(edit self, machine: Size, name: Str) { @network.rename(machine, name) }
+
 // A belt's load as a share of the input rate. It can be above 1 in a loop.
 pub fn Flow.share_on(self, belt: Belt) -> Fraction {
   claim result.equals(@sent[belt.from].value(), @supply.value())

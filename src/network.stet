@@ -103,6 +103,8 @@ pub fn Network.belts_taken(self) -> List<Int> {
   counts
 }
 
+pub fn Network.rename(edit self, machine: Size, name: Str) { @machines[machine].name = name }
+
 pub fn Network.capacity_of(self, belt: Belt) -> Capacity { belt.capacity else @capacity }
 
 // The positions of the machines of one kind, in order.
