@@ -6,6 +6,7 @@ import ./construct
 import ./flow { Flow, solve }
 import ./fraction { Fraction }
 import ./mergers { MergerLimit }
+import ./naming
 import ./network { Capacity, default_capacity }
 import ./ratio { Ratio }
 import ./report { Report }
@@ -26,10 +27,13 @@ type Command =
 
 data Build {
   full: Bool,    // take a full belt, by joining returned goods after the first splitter
+  names: Text?,  // name the outputs, in the ratio's order, as in gears,plates
   wiring: Bool,  // print only the wiring, which check can read
 }
 
-Build is cli.Cli { full as "-f --full", wiring as "-w --wiring" }
+Build is cli.Cli {
+  full as "-f --full", names as "-n --names NAMES", wiring as "-w --wiring"
+}
 
 Options is cli.Cli {
   rate as "-r --rate RATE"
@@ -108,9 +112,9 @@ fn build(target: Str, how: Build, options: Options) -> u8 {
   // The network that's described or written is for the ratio and the options that were typed.
   claim before report.describe(flow, _, _) { is_as_asked(flow, target, how, options) }
   claim before wiring.write(network) {
-    last construct.build returned design
-      and identical(network, design.flow.network)
-      and is_as_asked(design.flow, target, how, options)
+    last naming.apply returned flow
+      and identical(network, flow.network)
+      and is_as_asked(flow, target, how, options)
   }
 
   // Without a report, 0 only means that the wiring was asked for, and 1 never comes.
@@ -124,10 +128,20 @@ fn build(target: Str, how: Build, options: Options) -> u8 {
   }
 
   wanted = ratio.parse(target) catch problem { return complain(bad_input, problem.message) }
-  design =
+  var names = List<Text>()
+  if how.names is some(list) {
+    names = naming.parse(list, wanted.parts.size) catch problem { return refuse_names(problem) }
+  }
+
+  var design =
     construct.build(wanted, options.capacity else default_capacity(), how.full, options.merger)
+  design.flow = naming.apply(take design.flow, names) catch problem { return refuse_names(problem) }
   if how.wiring { return print(wiring.write(design.flow.network), 0) }
   print_report(report.describe_design(wanted, design, options.rate, options.merger))
+}
+
+fn refuse_names(problem: naming.Problem) -> u8 {
+  complain(bad_input, "--names: {problem.message()}")
 }
 
 fn check(file: cli.FileOrDash, options: Options) -> u8 {
