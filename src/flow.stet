@@ -120,7 +120,19 @@ fn belt_totals(network: Network, sent: [Nat]) -> (List<Nat>, List<Nat>) {
   (into, out_of)
 }
 
-pub fn Flow.rename(edit self, machine: Size, name: Str) { @network.rename(machine, name) }
+pub spec fn Flow.differs_only_in_names(self, other: Flow) -> Bool {
+  @network.differs_only_in_names(other.network)
+    and identical(@trap_of, other.trap_of)
+    and identical(@supply, other.supply)
+    and identical(@sent, other.sent)
+    and identical(@received, other.received)
+}
+
+pub fn Flow.rename(edit self, machine: Size, name: Str) {
+  claim @differs_only_in_names(old self)
+
+  @network.rename(machine, name)
+}
 
 // A belt's load as a share of the input rate. It can be above 1 in a loop.
 pub fn Flow.share_on(self, belt: Belt) -> Fraction {

@@ -103,6 +103,11 @@ spec fn is_as_asked(flow: Flow, target: Str, how: Build, options: Options) -> Bo
     and construct.has_capacity(flow.network, capacity)
     and mergers.all_fit(flow.network, options.merger)
     and (not how.full or construct.takes_a_full_belt(flow))
+    and if how.names is some(list) {
+      any names: List<Text> {
+        naming.are_written_as(names, list) and naming.has_names(flow.network, names)
+      }
+    }
     and any wanted: Ratio {
       wanted.is_written_as(target) and construct.has_shares(flow, wanted)
     }

@@ -103,6 +103,20 @@ pub fn Network.belts_taken(self) -> List<Int> {
   counts
 }
 
+pub spec fn Network.differs_only_in_names(self, other: Network) -> Bool {
+  identical(@belts, other.belts)
+    and identical(@capacity, other.capacity)
+    and @input == other.input
+    and @machines.size == other.machines.size
+    and every at, machine in @machines { machine.kind == other.machines[at].kind }
+}
+
+pub spec fn Network.has_distinct_names(self) -> Bool {
+  every at, machine in @machines {
+    every earlier in 0..at { @machines[earlier].name != machine.name }
+  }
+}
+
 pub fn Network.rename(edit self, machine: Size, name: Str) { @machines[machine].name = name }
 
 pub fn Network.capacity_of(self, belt: Belt) -> Capacity { belt.capacity else @capacity }
@@ -110,6 +124,9 @@ pub fn Network.capacity_of(self, belt: Belt) -> Capacity { belt.capacity else @c
 // The positions of the machines of one kind, in order.
 pub fn Network.all_of(self, kind: Kind) -> List<Size> {
   claim result == range_list(0, @machines.size).filter(at => @machines[at].kind == kind)
+  claim every nth, at in result {
+    every earlier in 0..nth { result[earlier] < at }
+  }
 
   var found = List<Size>()
   for at, machine in @machines {
