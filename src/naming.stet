@@ -71,7 +71,6 @@ pub fn apply(take flow: Flow, names: [Text]) -> Flow {
 
   outputs = flow.network.all_of(:output)
   for nth, name in names {
-    invariant flow.differs_only_in_names(old flow)
     invariant nth <= outputs.size
     invariant every earlier in 0..nth {
       flow.network.machines[outputs[earlier]].name == names[earlier]

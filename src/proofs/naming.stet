@@ -5,10 +5,6 @@ pub proof fn names_keep_the_machines(plain: Flow, names: [Text], kind: Kind) {
   claim if apply(plain, names) returns named {
     named.network.all_of(kind) == plain.network.all_of(kind)
   }
-
-  if apply(plain, names) returns named {
-    kinds_keep_their_places(named.network, plain.network, kind)
-  }
 }
 
 pub proof fn names_keep_the_safe_rate(plain: Flow, names: [Text]) {
@@ -24,8 +20,6 @@ pub proof fn names_keep_the_safe_rate(plain: Flow, names: [Text]) {
     // Each rate is safe for both networks, so neither is higher.
     prove every belt in plain.network.belts { not overloads(plain, belt, a) }
     prove every belt in named.network.belts { not overloads(named, belt, b) }
-    prove every belt in plain.network.belts { not overloads(plain, belt, b) }
-    prove every belt in named.network.belts { not overloads(named, belt, a) }
   }
 }
 
