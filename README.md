@@ -68,6 +68,27 @@ With `--merger N`, a merger that would take more than N belts becomes a chain, s
     output out1
     output out2
 
+### Name the outputs
+
+`--names` takes names with commas between them, in the ratio's order. A part of 0 takes a name like
+any other, and a lone share has two outputs: the share, and then the rest. If you give fewer names
+than there are outputs, the others keep their usual names. So do all the mergers.
+
+    $ conveyor build 1:2:3 --names gears,plates --wiring
+    capacity 60
+    input in -> s1
+    split s1 -> s2, out3
+    split s2 -> m2, m2, gears
+    merge m2 -> plates
+    output gears
+    output plates
+    output out3
+
+Spaces around a name are dropped, and its case and accents are kept. So that `check` can read the
+wiring, a name has to be one word without `@`, `>` or `#`, and can't be that of another machine in
+the network, such as `in`, `m2` or `out3` here. A list that breaks those rules is refused, and so is
+one with an empty name or with more names than outputs.
+
 ## Check a network of your own
 
 Write a line for each machine, in any order. This is `halves.txt`:
@@ -105,6 +126,7 @@ jam, so a load is what that belt would have to carry.
 | `-c`, `--capacity RATE` | What a belt can carry, unless it has an `@`. It replaces a file's `capacity` line. The default is 60. |
 | `-m`, `--merger N` | The most belts that a merger can take: a whole number, 2 or more. Without it there's no limit. |
 | `-f`, `--full` | With `build`, make a network that can take a full belt. |
+| `-n`, `--names NAMES` | With `build`, name the outputs in the ratio's order, as in `gears,plates`. |
 | `-w`, `--wiring` | With `build`, print only the wiring, to save, edit and `check`. |
 
 It exits with 0 if all is well, 1 for a jam, an overload or a merger with too many belts, 2 for input
@@ -139,6 +161,9 @@ stop the program.
   Once its lines are read and its names are looked up, any network like that is accepted.
 - Every belt of a built network has the capacity that you gave, or else 60. `check` reports on the
   network that it read, with only the change that `--capacity` asks for.
+- If `--names` is accepted, each name goes to the output that gets the share of the part in its
+  place, and no two machines have the same name. Naming changes no belt, no load, no count of
+  machines and no safe rate.
 
 **Proved,** of loads that pass the checks:
 - The outputs and the goods stuck in jams add up to the input. If no jam is found, the outputs alone do.
@@ -174,3 +199,5 @@ stop the program.
 - That the tree has the fewest spare parts, and the best order for its rows of splitters.
 - The names and the order of the machines and belts that `--full` and `--merger` add. They're compared
   with a slow model that edits the printed wiring.
+- Which lists `--names` refuses, that `check` can read the names that it accepts, and that the other
+  machines keep their names. Named reports are compared with plain ones whose names were replaced.

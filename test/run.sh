@@ -44,6 +44,11 @@ for ratio in "1/$digits" "$(seq -s : 1 2000)"; do
   expect_line '^Highest safe input rate: 60, limited by in -> s1.$'
 done
 
+# 10,000 outputs, each with a name of its own. Their wiring passes check too.
+"$PROGRAM" build "$(seq -s : 1 10000)" --names "$(seq -f n%g -s , 1 10000)" -f -m 2 --wiring > named
+expect_exit 0 "$PROGRAM" check named --merger 2 --rate 60
+expect_line '^  n10000 +2/10001 '
+
 # A ring of 100,000 mergers, with no way out.
 awk 'BEGIN {
   print "input in -> m0"
