@@ -139,18 +139,20 @@ five. `--merger 2` adds about half as much again. Networks whose loops all cross
 
 ## What's sure
 
-**Checked on every run.** It's proved that no answer gets past these checks. One that failed would
-stop the program.
+The proofs are about the numbers that are worked out. Reading wiring and printing the report are only
+tested, as the last list says.
+
+**Checked on every run.** It's proved that if one of these didn't hold, the program would stop
+without an answer.
 - The loads are steady. Each machine receives all that its belts bring, recirculated goods included,
   and passes it all on evenly, unless it's an output or is in a loop with no way out.
 - A belt carries nothing unless the input leads to it.
 - A built network has an output for each part of the ratio, and each gets exactly its share, with
   any options.
 - With `--merger N`, no built merger takes more than N belts.
-- With `--full`, no belt carries more than the input does. Without it, a built network's busiest belt
-  carries all of the tree's parts.
-- Goods can get from each machine of a jam to every other. So a jam is one loop, and has no machine
-  that only leads to it.
+- A built network's busiest belt carries just the input and any goods that return to the entrance.
+  With `--full`, no belt carries more than the input does.
+- A jam is one loop: goods can get from each of its machines to every other.
 
 **Proved,** of what you give it:
 - If a ratio is accepted, its parts are in the proportions of the numbers that you typed, whether
@@ -162,8 +164,7 @@ stop the program.
 - Every belt of a built network has the capacity that you gave, or else 60. `check` reports on the
   network that it read, with only the change that `--capacity` asks for.
 - If `--names` is accepted, each name goes to the output that gets the share of the part in its
-  place, and no two machines have the same name. Naming changes no belt, no load, no count of
-  machines and no safe rate.
+  place.
 
 **Proved,** of loads that pass the checks:
 - The outputs and the goods stuck in jams add up to the input. If no jam is found, the outputs alone do.
@@ -174,28 +175,35 @@ stop the program.
   out of it.
 - There's a safe rate unless there's a jam. No belt is over its capacity at or below that rate, at
   least one is full at that rate, and at any higher rate one is overloaded.
-- With `--full`, the safe rate is a belt's whole capacity. A network that's built with `--merger` has
-  the same safe rate as the one that's built without it.
-- With `--merger N`, the mergers that are found are just those that take more than N belts, in the
-  wiring's order, each with its number of belts.
+- With `--full`, the safe rate is a belt's whole capacity.
+- With `--merger N`, `check` finds just the mergers that take more than N belts, in the wiring's
+  order, each with its number of belts.
 - A belt is found to be overloaded just when its load is above its capacity, and full just when the
   two are equal.
-- The shares, loads and rates that are worked out for the tables are those of the checked flow, and
-  a share is written as exactly that number. These proofs stop at a row's cells.
-- The exit code is 3 if writing the report or the wiring fails. Once a report is written, it's 1 if
-  there's a jam, a merger with too many belts or an overload at the rate that you gave, and
-  otherwise 0. A closed pipe ends the program before it can choose a code, so its 141 is only tested.
+- The shares, loads and rates that are worked out for the tables agree with the checked loads, and a
+  share is written exactly.
+- Once a report is written, the exit code is 1 if there's a jam, a merger with too many belts or an
+  overload at the rate that you gave, and otherwise 0. It's 3 if writing the report or the wiring
+  fails.
+
+**Proved of one step.** These hold of the step that builds a network, or of the one that names its
+outputs. It's only tested that the rest of the command keeps them true, and doesn't, say, build
+another network when you add the option.
+- `--merger` doesn't change the safe rate.
+- `--names` changes no belt, no load, no count of machines and no safe rate, and leaves no two
+  machines with the same name.
 
 **Only tested:**
 - That the solver, the builder and the search for loops always find an answer that passes the checks.
-- That a valid command gets as far as its report, and isn't refused with 2.
+- That a valid command isn't refused with 2, and that a closed pipe ends it with 141.
+- Reading the command line's options, and that `check` opens the file that you named.
 - Which text counts as a number, and that ratios and fractions are in lowest terms.
-- Reading and writing wiring. Drawn networks, with odd names and belts that have their own
-  capacities, are written and read back. With any character put in a name, or any line ending after
-  a comment, they're read as they were meant or else refused.
+- Reading and writing wiring. Random networks, with odd names, comments and belts that have their
+  own capacities, are read as they were meant or else refused.
 - Writing a load, a rate or a capacity as a decimal, and putting the report together: the tables'
-  rows, the rate that they're shown at, and the lines on jams, overloads, mergers and the safe rate.
-  Tests read the reports of drawn networks back, and check that the printed numbers agree.
+  rows, with their names and their `full` and `OVERLOADED` marks, the rate that they're shown at, and
+  the lines on jams, overloads, mergers and the safe rate. Tests read the reports of random networks
+  back, and check that the printed numbers agree.
 - That the tree has the fewest spare parts, and the best order for its rows of splitters.
 - The names and the order of the machines and belts that `--full` and `--merger` add. They're compared
   with a slow model that edits the printed wiring.
