@@ -752,3 +752,17 @@ test "--names is only for build" with scenarios {
     expect run_command("build --help").stdout.contains("-n, --names NAMES ")
   })
 }
+
+test "a second --names is refused, even with the same list" with scenarios {
+  command = each(
+    "build 1:2:3 -n gears -n plates",
+    "build 2:5 --names gears,plates --full --names=gears,plates",
+    "build 1:2:3 -wn gears -nplates",
+  )
+
+  with_tool(() => {
+    expect run_command(command) == refused(
+      "--names was given more than once: put all the names in one list, as in gears,plates"
+    )
+  })
+}
