@@ -766,3 +766,64 @@ test "a second --names is refused, even with the same list" with scenarios {
     )
   })
 }
+
+// An option as it's typed, such as -c 2, -c2, --capacity 2 or --capacity=2.
+type Spelling = short | short_joined | long | long_joined
+type Amount = u8 where 2 <= it <= 4
+
+type Setting =
+  | names(count: Amount)
+  | capacity(Amount)
+  | rate(Amount)
+  | merger(Amount)
+  | full
+  | wiring
+
+data Typed { setting: Setting, spelling: Spelling }
+type CommandLine = List<Typed> where it.size <= 6
+
+// The names that are typed at this place in a command line. No other place has any of them.
+fn names_at(place: Int, count: Int) -> List<Text> { List.filled_by(count, nth => "n{place}_{nth}") }
+
+fn spelled(typed: Typed, place: Int) -> Text {
+  (option, value): (Str, Text?) = match typed.setting {
+    :names(count) => ("names", names_at(place, count).join(","))
+    :capacity(amount) => ("capacity", "{amount}")
+    :rate(amount) => ("rate", "{amount}")
+    :merger(amount) => ("merger", "{amount}")
+    :full => ("full", none)
+    :wiring => ("wiring", none)
+  }
+
+  (name, gap) = match typed.spelling {
+    :short => ("-{option[..1]}", " ")
+    :short_joined => ("-{option[..1]}", "")
+    :long => ("--{option}", " ")
+    :long_joined => ("--{option}", "=")
+  }
+
+  if value is some(text) { "{name}{gap}{text}" } else { name }
+}
+
+fn build_with(options: [Typed]) -> CommandResult {
+  words = List.filled_by(options.size, place => spelled(options[place], place))
+  run_command("build 1:2:3:31 {words.join(" ")}")
+}
+
+test "every name that's typed is on its output, or else the command is refused" (
+  options: CommandLine,
+) with scenarios {
+  with_tool(() => {
+    result = build_with(options)
+    if result.exit_code == 2 {
+      expect result.stdout == ""
+      return
+    }
+
+    outputs = result.stdout.lines().filter_map(line => line.trim().strip_prefix("output "))
+    for place, typed in options {
+      :names(count) = typed.setting else continue
+      for nth, name in names_at(place, count) { expect outputs[nth] == name }
+    }
+  })
+}
