@@ -17,6 +17,7 @@ None.
 10. `check --merger N` names exactly the mergers that take more than N belts.
 11. Each named output gets exactly the share of the part in its place.
 12. Naming the outputs changes no load, no count of machines and no safe rate.
+13. Every name that I give is on its output, or else the command is refused.
 
 ## Other rules
 - The tree's number of equal parts is the smallest product of twos and threes that's at least the

@@ -129,6 +129,10 @@ jam, so a load is what that belt would have to carry.
 | `-n`, `--names NAMES` | With `build`, name the outputs in the ratio's order, as in `gears,plates`. |
 | `-w`, `--wiring` | With `build`, print only the wiring, to save, edit and `check`. |
 
+Giving `--names` more than once is refused, even with the same list, so put all the names in one. If
+you repeat `--rate`, `--capacity` or `--merger`, the last counts, and a repeated `--full` or
+`--wiring` is harmless.
+
 It exits with 0 if all is well, 1 for a jam, an overload or a merger with too many belts, 2 for input
 that it can't use, and 3 if its output couldn't be written. If a pipe's reader stops early, as `head`
 does, it ends quietly with 141 instead.
@@ -196,7 +200,8 @@ another network when you add the option.
 **Only tested:**
 - That the solver, the builder and the search for loops always find an answer that passes the checks.
 - That a valid command isn't refused with 2, and that a closed pipe ends it with 141.
-- Reading the command line's options, and that `check` opens the file that you named.
+- Reading the command line's options, and that `check` opens the file that you named. On random
+  command lines, every name that's typed is on its output, or else the command is refused.
 - Which text counts as a number, and that ratios and fractions are in lowest terms.
 - Reading and writing wiring. Random networks, with odd names, comments and belts that have their
   own capacities, are read as they were meant or else refused.

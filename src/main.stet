@@ -26,9 +26,9 @@ type Command =
   | check(file: cli.FileOrDash)  // check the network in a file, or - for standard input
 
 data Build {
-  full: Bool,    // take a full belt, by joining returned goods after the first splitter
-  names: Text?,  // name the outputs, in the ratio's order, as in gears,plates
-  wiring: Bool,  // print only the wiring, which check can read
+  full: Bool,         // take a full belt, by joining returned goods after the first splitter
+  names: List<Text>,  // name the outputs, in the ratio's order, as in gears,plates
+  wiring: Bool,       // print only the wiring, which check can read
 }
 
 Build is cli.Cli {
@@ -84,11 +84,20 @@ fn main() -> u8 {
 
   claim before check(_, given) { last cli.read<Options> returned options and given == options }
 
-  options = cli.read<Options>("conveyor") catch e { return cli.report(e) }
+  options = cli.read<Options>("conveyor", prints_help: false) catch e {
+    return if e.reason is :help { print_help(e.help) } else { cli.report(e) }
+  }
+
   match options.command {
     :build(target, how) => build(target, how, options)
     :check(file) => check(file, options)
   }
+}
+
+// cli says that any List can be repeated, but `names` is only one so that a repeat can be refused.
+fn print_help(lines: [LogLine]) -> u8 {
+  for line in lines { Console.print("{line}".trim_suffix(" (can be repeated)")) }
+  0
 }
 
 spec fn is_as_asked(flow: Flow, target: Str, how: Build, options: Options) -> Bool {
@@ -103,7 +112,7 @@ spec fn is_as_asked(flow: Flow, target: Str, how: Build, options: Options) -> Bo
     and construct.has_capacity(flow.network, capacity)
     and mergers.all_fit(flow.network, options.merger)
     and (not how.full or construct.takes_a_full_belt(flow))
-    and if how.names is some(list) {
+    and every list in how.names {
       any names: List<Text> {
         naming.are_written_as(names, list) and naming.has_names(flow.network, names)
       }
@@ -128,13 +137,21 @@ fn build(target: Str, how: Build, options: Options) -> u8 {
   // It doesn't succeed without printing.
   claim if result == 0 { io.with_stdout returned _ }
 
+  // `names` has a list for each use of the option. A second could be meant to add or to replace.
+  if how.names.size > 1 {
+    return complain(
+      bad_input,
+      "--names was given more than once: put all the names in one list, as in gears,plates",
+    )
+  }
+
   if how.wiring and options.rate is not none {
     return complain(bad_input, "--wiring prints no loads, so it can't be used with --rate")
   }
 
   wanted = ratio.parse(target) catch problem { return complain(bad_input, problem.message) }
   var names = List<Text>()
-  if how.names is some(list) {
+  if how.names is [list] {
     names = naming.parse(list, wanted.parts.size) catch problem { return refuse_names(problem) }
   }
 

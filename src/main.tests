@@ -827,3 +827,41 @@ test "every name that's typed is on its output, or else the command is refused" 
     }
   })
 }
+
+test "the help doesn't say that --names can be repeated" with scenarios {
+  stdout = """
+    usage: conveyor build [options] RATIO
+    build a network for a ratio such as 2:5 or 1:2:4, or a share such as 2/7
+      -r, --rate RATE      show the loads at this input rate, in place of the highest safe one
+      -c, --capacity RATE  what a belt can carry, unless it has its own capacity (default: 60)
+      -m, --merger N       the most belts that a merger can take, 2 or more (default: no limit)
+      -f, --full           take a full belt, by joining returned goods after the first splitter
+      -n, --names NAMES    name the outputs, in the ratio's order, as in gears,plates
+      -w, --wiring         print only the wiring, which check can read
+      -h, --help
+
+    """
+
+  with_tool(() => {
+    expect run_command(each("build --help", "help build")) == CommandResult { stdout }
+  })
+}
+
+test "of any other repeated option, the last counts" with scenarios {
+  command = each("build 1/19", "check -")
+  option = each("--rate", "--capacity", "--merger")
+  input = "input a -> s\nsplit s -> m, m, m\nmerge m -> b\noutput b"
+  with_tool(() => {
+    last = run_command("{command} {option} 2", input: input)
+    expect last.exit_code != 2 and last != run_command("{command} {option} 3", input: input)
+    expect run_command("{command} {option} 3 {option} 2", input: input) == last
+  })
+}
+
+test "a repeated flag is harmless, and --names may come between repeats" with scenarios {
+  stdout = "capacity 45\ninput in -> s1\nsplit s1 -> gears, plates\noutput gears\noutput plates\n"
+  with_tool(() => {
+    expect run_command("build 1:1 -c 30 -w -n gears,plates -c 45 -w") == CommandResult { stdout }
+    expect run_command("build 2/7 -f --full") == run_command("build 2/7 -f")
+  })
+}
