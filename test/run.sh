@@ -15,6 +15,15 @@ expect_line() {
   grep -qE -- "$1" out || { echo "no line matches '$1'; it ends: $(tail -n 3 out)"; exit 1; }
 }
 
+# Runs the program, and kills it once it has computed for ten seconds, however busy the machine is.
+in_seconds() { (ulimit -t 10 && exec "$PROGRAM" "$@"); }
+
+expect_hash() {
+  sha256sum out | grep -q "^$1" || { echo "the output has changed: $(sha256sum out)"; exit 1; }
+}
+
+sevens() { printf "%0$1d" 0 | tr 0 7; }
+
 "$PROGRAM" build 2/7 --wiring | expect_exit 1 "$PROGRAM" check - --rate 53
 expect_line '^Highest safe input rate: 52.5, limited by entrance -> s1.$'
 
@@ -48,6 +57,12 @@ done
 "$PROGRAM" build "$(seq -s : 1 10000)" --names "$(seq -f n%g -s , 1 10000)" -f -m 2 --wiring > named
 expect_exit 0 "$PROGRAM" check named --merger 2 --rate 60
 expect_line '^  n10000 +2/10001 '
+
+# 9,999 small parts and a huge one.
+expect_exit 0 in_seconds build "$(printf '1:%.0s' $(seq 9999))$(sevens 1000)" --wiring
+expect_hash 85d7f0fa592262c3
+expect_exit 0 in_seconds build "$(seq -s : 1 9999):$(sevens 300)" --wiring
+expect_hash 33d4d952c08ce404
 
 # A ring of 100,000 mergers, with no way out.
 awk 'BEGIN {
