@@ -64,6 +64,31 @@ expect_hash 85d7f0fa592262c3
 expect_exit 0 in_seconds build "$(seq -s : 1 9999):$(sevens 300)" --wiring
 expect_hash 33d4d952c08ce404
 
+# It takes seconds whatever the small parts are, wherever the huge one is, and with any options.
+seed=0
+for small in 0 0.5 'i % 1000' 'int(rand() * 1000)'; do
+  for place in 1 5000 10000; do
+    seed=$((seed + 1))
+    ratio=$(awk -v place="$place" -v seed="$seed" 'BEGIN {
+      srand(seed)
+      huge = 1
+      while (length(huge) < 1000) huge = huge int(rand() * 10)
+      for (i = 1; i <= 10000; i++) print (i == place ? huge : i == 2 ? 1 : '"$small"')
+    }' | paste -s -d : -)
+
+    case $((seed % 4)) in
+      0) options= ;;
+      1) options='--full' ;;
+      2) options='--merger 2 --names gears' ;;
+      3) options='--full --merger 3' ;;
+    esac
+
+    echo "small parts of $small, a huge one at $place, and options '$options'"
+    expect_exit 0 in_seconds build "$ratio" --wiring $options
+    expect_line '^output out10000$'
+  done
+done
+
 # A ring of 100,000 mergers, with no way out.
 awk 'BEGIN {
   print "input in -> m0"
