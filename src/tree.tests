@@ -1,3 +1,4 @@
+import ./fraction
 import ./ratio
 
 fn shape(text: Str) -> Text {
@@ -54,4 +55,49 @@ test "no other order of rows needs fewer splitters" (a: u8, b: u8, c: u8, d: u8)
   owed = (asked.parts + [tree.spare]).map(part => part.to_integer().to_int() else panic("too big"))
   expect splitters_needed(owed, 1, owed.sum(), tree.rows)
     == splitters_needed(owed, 1, owed.sum(), none)
+}
+
+data Order { splitters: Int, rows: List<Ways> }
+
+// The best order from belts of this size on down, found by dividing every amount by every size.
+fn best_order(owed: [Nat], size: Nat, edit known: Map<List<u64>, Order>) -> Order {
+  if known.get(size.limbs) is some(order) { return order }
+
+  var unpaid = Nat.zero(), orders = List<Order>()
+  for amount in owed {
+    unpaid = unpaid.add((amount.div_rem(size) else panic("no size")).remainder)
+  }
+
+  left = fraction.divide_exactly(unpaid, size).to_integer().to_int() else panic("too big")
+  choices: List<Ways> = [2, 3]  // Halving goes first in a tie.
+  for ways in choices {
+    smaller = size.div_rem(Nat.from_u64(ways)) else panic("no ways")
+    if not smaller.remainder.is_zero() { continue }
+    below = best_order(owed, smaller.quotient, edit known)
+    orders.push(Order { splitters: left + below.splitters, rows: [ways] + below.rows })
+  }
+
+  best = orders.min_by(order => order.splitters) else Order { splitters: 0, rows: [] }
+  known[size.limbs] = best
+  best
+}
+
+// A huge part is written with the digits of both numbers.
+type Part = small(u8) | large(u64) | huge(u64, u64)
+type Parts = List<Part> where 1 <= it.size <= 6
+
+test "the rows are those that a plain search finds, for parts of any size" (
+  others: Parts,
+  last: u8,
+) {
+  parts: List<Text> = others.map(part => match part {
+    :small(number) => "{number}"
+    :large(number) => "{number}"
+    :huge(high, low) => "{high}{"{low}".pad_start(20, '0')}"
+  })
+
+  asked = ratio.parse("{parts.join(":")}:{Int(last) + 1}")
+  tree = plan(asked)
+  var known = Map<List<u64>, Order>()
+  expect tree.rows == best_order(asked.parts + [tree.spare], tree.parts, edit known).rows
 }
