@@ -137,9 +137,20 @@ It exits with 0 if all is well, 1 for a jam, an overload or a merger with too ma
 that it can't use, and 3 if its output couldn't be written. If a pipe's reader stops early, as `head`
 does, it ends quietly with 141 instead.
 
-A ratio with 10,000 outputs takes a second or two, and one of two 1,000-digit numbers takes about
-five. `--merger 2` adds about half as much again. Networks whose loops all cross are the slow case:
-300 splitters wired at random take a second, 600 take 15 seconds, and 1,000 take two minutes.
+A ratio with 10,000 outputs, or one of two 1,000-digit numbers, takes about a second. The wiring for
+10,000 small parts and a 1,000-digit one takes no longer. `--merger 2` can double the time. These
+are the slow cases:
+- **A part with thousands of digits.** The wiring takes 10 seconds for 5,000 digits, and a minute for
+  10,000.
+- **Many long parts,** since each needs a splitter or so for each of its digits. The wiring for 100
+  parts of 1,000 digits takes 12 seconds. What counts is the ratio in whole numbers, so fractions
+  can make every part long. `1/1:1/2:1/3` and so on to `1/1000` takes 20 seconds, and 9,999 ones with
+  one over a 300-digit number take a minute, for two million lines.
+- **The whole report, if a part is long,** since every row of a table is as wide as the widest. For 1
+  to 9,999 and a 1,000-digit part, it's 600 MB and takes 7 seconds. For a 5,000-digit part, or for
+  those 100 parts, it takes 40 seconds and gigabytes of memory.
+- **Networks whose loops all cross.** 300 splitters wired at random take a second, 600 take 15
+  seconds, and 1,000 take two minutes.
 
 ## What's sure
 
@@ -210,6 +221,7 @@ another network when you add the option.
   the lines on jams, overloads, mergers and the safe rate. Tests read the reports of random networks
   back, and check that the printed numbers agree.
 - That the tree has the fewest spare parts, and the best order for its rows of splitters.
+- That 10,000 small parts and a huge one are wired in seconds.
 - The names and the order of the machines and belts that `--full` and `--merger` add. They're compared
   with a slow model that edits the printed wiring.
 - Which lists `--names` refuses, that `check` can read the names that it accepts, and that the other

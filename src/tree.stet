@@ -5,7 +5,6 @@
 // row are alike. After each row, every destination takes as many whole belts as it's still owed,
 // and only the other belts are split again, so a branch with one destination is never split.
 import big { Nat }
-import ./fraction { divide_exactly }
 import ./ratio { Ratio }
 
 pub type Ways = u64 where 2 <= it <= 3
@@ -52,13 +51,12 @@ fn smallest_product_from(least: Nat) -> Factors {
 // order is a shortest path through the grid of those sizes.
 fn cheapest_rows(owed: [Nat], factors: Factors) -> List<Ways> {
   // fewest[threes][twos] is how many splitters it takes from belts of that size on down.
-  var fewest = List.filled(factors.threes + 1, List.filled(factors.twos + 1, 0))
+  var fewest = belts_left(owed, factors)
   for threes in 0..=factors.threes {
-    var belt_size = Factors { twos: 0, threes }.product()
     for twos in 0..=factors.twos {
-      below = best_step(fewest, Factors { twos, threes })
-      fewest[threes][twos] = belts_left(owed, belt_size) + (below?.splitters else 0)
-      belt_size = belt_size.shl(1)
+      if best_step(fewest, Factors { twos, threes }) is some(below) {
+        fewest[threes][twos] += below.splitters
+      }
     }
   }
 
@@ -91,12 +89,52 @@ fn best_step(fewest: [List<Int>], size: Factors) -> Step? {
   best
 }
 
-// How many belts of this size are left once each destination has taken all that it can.
-fn belts_left(owed: [Nat], belt_size: Nat) -> Int {
-  var unpaid = Nat.zero()
-  for amount in owed {
-    unpaid = unpaid.add((amount.div_rem(belt_size) else panic("an empty belt")).remainder)
+// For each size of belt, at [threes][twos], how many belts are left once each destination has taken
+// all that it can. Each of them needs a splitter.
+//
+// It works up from single parts, of which none are left. A row's belts are each taken or left, so
+// those two counts give the splitters above them. What a destination takes from a row is one digit
+// of what it's owed, in base 2 or 3, so an amount costs no time at the sizes that are beyond it.
+fn belts_left(owed: [Nat], factors: Factors) -> List<List<Int>> {
+  var grid = List<List<Int>>()
+
+  // These count belts of 3^threes parts.
+  var whole_belts_owed = copy owed, left = 0
+  for _ in 0..=factors.threes {
+    var by_twos: List<Int> = [left]
+    for twos, taken in count_bits(whole_belts_owed, factors.twos) {
+      by_twos.push((by_twos[twos] + taken) / 2)
+    }
+
+    grid.push(by_twos)
+    left = (left + divide_by_three(edit whole_belts_owed)) / 3
   }
 
-  divide_exactly(unpaid, belt_size).to_integer().to_int() else panic("more belts than destinations")
+  grid
+}
+
+// For each of the lowest `places` bits, how many of the numbers have it set.
+fn count_bits(numbers: [Nat], places: Size) -> List<Int> {
+  var counts = List.filled(places, 0)
+  for number in numbers {
+    for place in 0..min(places, number.bit_length()) {
+      counts[place] += if number.has_bit(place) { 1 } else { 0 }
+    }
+  }
+
+  counts
+}
+
+// Divides each number by 3, drops those that become 0, and returns the sum of the remainders.
+fn divide_by_three(edit numbers: List<Nat>) -> Int {
+  three = Nat.from_u64(3)
+  var remainders = 0
+  for edit number in numbers {
+    division = number.div_rem(three) else panic("three is zero")
+    remainders += Int(division.remainder.to_u64() else panic("a remainder is above 2"))
+    number = division.quotient
+  }
+
+  numbers.retain(number => not number.is_zero())
+  remainders
 }
