@@ -50,6 +50,7 @@ None.
   of rule 7. No name is reserved: `out2,out1` is allowed, and so is `entrance` if nothing loops back.
 - `--names` drops any kind of space around a name, such as a tab or a no-break space. An empty list,
   or a comma at either end, counts as an empty name.
+- Whatever is joined to `-n` is its value, so `-n=a` gives the name `=a`.
 - A comment's `#` begins a line or follows a space or a tab. One that touches the word before it, as
   in `lab#1`, is refused.
 - Lines end with LF or CR LF. A comment with any other line break inside it is refused.

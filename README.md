@@ -89,6 +89,10 @@ wiring, a name has to be one word without `@`, `>` or `#`, and can't be that of 
 the network, such as `in`, `m2` or `out3` here. A list that breaks those rules is refused, and so is
 one with an empty name or with more names than outputs.
 
+Two names are the same only if their characters are, so two that look alike may both be accepted.
+`é` as one character and as `e` with a separate accent are two names, and a zero-width space is a
+character like any other.
+
 ## Check a network of your own
 
 Write a line for each machine, in any order. This is `halves.txt`:
@@ -127,7 +131,7 @@ jam, so a load is what that belt would have to carry.
 | `-m`, `--merger N` | The most belts that a merger can take: a whole number, 2 or more. Without it there's no limit. |
 | `-f`, `--full` | With `build`, make a network that can take a full belt. |
 | `-n`, `--names NAMES` | With `build`, name the outputs in the ratio's order, as in `gears,plates`. |
-| `-w`, `--wiring` | With `build`, print only the wiring, to save, edit and `check`. |
+| `-w`, `--wiring` | With `build`, print only the wiring, to save, edit and `check`. It prints no loads, so it's refused with `--rate`. |
 
 Giving `--names` more than once is refused, even with the same list, so put all the names in one. If
 you repeat `--rate`, `--capacity` or `--merger`, the last counts, and a repeated `--full` or

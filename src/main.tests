@@ -865,3 +865,18 @@ test "a repeated flag is harmless, and --names may come between repeats" with sc
     expect run_command("build 2/7 -f --full") == run_command("build 2/7 -f")
   })
 }
+
+test "names that only look alike are two names" with scenarios {
+  (first, second) = each(("\u{e9}", "e\u{301}"), ("a", "a\u{200b}"))
+  stdout =
+    "capacity 60\ninput in -> s1\nsplit s1 -> {first}, {second}\noutput {first}\noutput {second}\n"
+  with_tool(() => {
+    expect run_command("build 1:1 -w -n {first},{second}") == CommandResult { stdout }
+  })
+}
+
+test "whatever is joined to -n is its value" with scenarios {
+  with_tool(() => {
+    expect run_command("build 1:1 -w -n=a").stdout.contains("\noutput =a\n")
+  })
+}
