@@ -731,7 +731,7 @@ test "--names says what's wrong with a list that it can't use" with scenarios {
       == refused("--names: 'iron plates' isn't a name: use one word, without @, > or #")
     expect run_command("{command} 2:5 -n out2")
       == refused("--names: two of the network's machines would be named 'out2'")
-    expect run_command("{command} 2:5 -f -m 2 -n m2.1")
+    expect run_command("{command} {each("2:5", "2/7")} -f -m 2 -n m2.1")
       == refused("--names: two of the network's machines would be named 'm2.1'")
   })
 }
@@ -878,5 +878,200 @@ test "names that only look alike are two names" with scenarios {
 test "whatever is joined to -n is its value" with scenarios {
   with_tool(() => {
     expect run_command("build 1:1 -w -n=a").stdout.contains("\noutput =a\n")
+  })
+}
+
+test "check lists two jams, and the outputs that goods still reach" with scenarios {
+  network = """
+    input ore -> s
+    split s -> good, a, t
+    output good
+    merge a -> b
+    merge b -> a
+    split t -> b, stuck
+    merge stuck -> stuck
+
+    """
+
+  stdout = """
+    Wiring
+      capacity 60
+      input ore -> s
+      split s -> good, a, t
+      output good
+      merge a -> b
+      merge b -> a
+      split t -> b, stuck
+      merge stuck -> stuck
+
+    Belts
+      belt            share of input
+      ore -> s        1
+      s -> good       1/3
+      s -> a          1/3
+      s -> t          1/3
+      a -> b          jammed
+      b -> a          jammed
+      t -> b          1/6
+      t -> stuck      1/6
+      stuck -> stuck  jammed
+
+    Outputs
+      output  share of input
+      good    1/3
+
+    Jam: the loop through a, b takes in 1/2 of the input and can never release it.
+    Jam: the loop through stuck takes in 1/6 of the input and can never release it.
+    No input rate is safe, because of the jam.
+
+    """
+
+  with_tool(() => {
+    expect run_command("check -", input: network) == CommandResult { exit_code: 1, stdout }
+  })
+}
+
+test "check keeps a file's order and its belts' own capacities, under --capacity" with scenarios {
+  level = """
+    # Level 4
+    capacity 100
+    output left
+    input ore -> gate   # from the mine
+    merge gate -> fork @67.5
+    split fork -> left, right, gate
+    output right
+    merge idle -> idle @1/3
+
+    """
+
+  stdout = """
+    Wiring
+      capacity 45
+      output left
+      input ore -> gate
+      merge gate -> fork @135/2
+      split fork -> left, right, gate
+      output right
+      merge idle -> idle @1/3
+
+    Belts at an input rate of 45
+      belt           share of input  load  capacity
+      ore -> gate    1               45    45              full
+      gate -> fork   3/2             67.5  67.5            full
+      fork -> left   1/2             22.5  45
+      fork -> right  1/2             22.5  45
+      fork -> gate   1/2             22.5  45
+      idle -> idle   0               0     1/3 (0.333...)
+
+    Outputs
+      output  share of input  rate
+      left    1/2             22.5
+      right   1/2             22.5
+
+    Highest safe input rate: 45, limited by ore -> gate, gate -> fork.
+
+    """
+
+  with_tool(() => {
+    write_file("level.txt", level.replace("\n", "\r\n"))
+    expect run_command("check level.txt --capacity 45") == CommandResult { stdout }
+  })
+}
+
+test "check counts blank lines when it says where a mistake is" with scenarios {
+  network = "input a -> s\n\nsplit s -> m, m, m, m\nmerge m -> b\noutput b\n"
+  with_tool(() => {
+    expect run_command("check -", input: network)
+      == refused("line 3: 's' feeds 4 belts, but a splitter takes one belt and feeds two or three")
+  })
+}
+
+test "build takes whole numbers, decimals and fractions in one ratio" with scenarios {
+  stdout = """
+    Ratio 6:9:2, with 3 splitters and 3 mergers.
+    The tree sends 1 of its 18 equal parts back to the entrance.
+
+    Wiring
+      capacity 45
+      input in -> entrance
+      merge entrance -> s1
+      split s1 -> s2, out2
+      split s2 -> s3, m1, m1
+      split s3 -> entrance, m3, m3
+      merge m1 -> out1
+      merge m3 -> out3
+      output out1
+      output out2
+      output out3
+
+    Belts at an input rate of 42.5
+      belt            share of input  load  capacity
+      in -> entrance  1               42.5  45
+      entrance -> s1  18/17           45    45        full
+      s1 -> s2        9/17            22.5  45
+      s1 -> out2      9/17            22.5  45
+      s2 -> s3        3/17            7.5   45
+      s2 -> m1        3/17            7.5   45
+      s2 -> m1        3/17            7.5   45
+      s3 -> entrance  1/17            2.5   45
+      s3 -> m3        1/17            2.5   45
+      s3 -> m3        1/17            2.5   45
+      m1 -> out1      6/17            15    45
+      m3 -> out3      2/17            5     45
+
+    Outputs
+      output  share of input  rate
+      out1    6/17            15
+      out2    9/17            22.5
+      out3    2/17            5
+
+    Highest safe input rate: 42.5, limited by entrance -> s1.
+
+    """
+
+  with_tool(() => {
+    expect run_command("build 1:1.5:1/3 -c 45") == CommandResult { stdout }
+  })
+}
+
+test "build --wiring prints only the wiring, here for a share that's a decimal" with scenarios {
+  stdout = """
+    capacity 60
+    input in -> entrance
+    merge entrance -> s1
+    split s1 -> s2, m2
+    split s2 -> entrance, m2, out1
+    merge m2 -> out2
+    output out1
+    output out2
+
+    """
+
+  with_tool(() => {
+    expect run_command("build 0.2 --wiring") == CommandResult { stdout }
+  })
+}
+
+test "--names may swap the outputs' usual names, and their mergers keep theirs" with scenarios {
+  stdout = """
+    capacity 60
+    input in -> s1
+    split s1 -> j2, m1, m2
+    merge j2 -> s2
+    split s2 -> s3, m3, m3
+    split s3 -> back, back, m3
+    merge back -> spread
+    split spread -> j2, m1, m2
+    merge m1 -> out2
+    merge m2 -> out1
+    merge m3 -> out3
+    output out2
+    output out1
+    output out3
+
+    """
+
+  with_tool(() => {
+    expect run_command("build 9:9:7 --full -w -n out2,out1") == CommandResult { stdout }
   })
 }
