@@ -1,6 +1,6 @@
 // Replaces each merger that takes too many belts with a chain of smaller ones, called its links.
 import ./mergers { MergerLimit }
-import ./network { Belt, Machine, Network }
+import ./network { Belt, Machine, Network, in_wiring_order }
 
 pub fn chain_mergers(take network: Network, limit: MergerLimit) -> Network {
   claim result.capacity == (old network).capacity
@@ -28,13 +28,13 @@ pub fn chain_mergers(take network: Network, limit: MergerLimit) -> Network {
 
   // In the wiring's order, each belt goes to the first link that has room.
   var taken = List.filled(network.machines.size, 0)
-  for belt in network.belts.sorted_by(belt => belt.from) {
+  for belt in in_wiring_order(network.belts) {
     taken[belt.to] += 1
     to = first_link[belt.to] + links_for(taken[belt.to], most) - 1
     belts.push(Belt { ..belt, from: last_link[belt.from], to })
   }
 
-  Network(machines, belts.sorted_by(belt => belt.from), network.capacity) catch _ {
+  Network(machines, in_wiring_order(belts), network.capacity) catch _ {
     panic("the chains don't make a legal network")
   }
 }

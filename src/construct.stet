@@ -1,13 +1,16 @@
-// Wires up the network for a ratio, solves it like any other, and checks what it delivers.
+// Builds the network for a ratio, and checks what it delivers. The steps that plan and wire it
+// aren't proved, so the claims here rest on solving it like any other network.
 part proofs/construct
 
 import big { Nat }
 import ./capacity { fills, overloads, safe_rate }
 import ./chains { chain_mergers }
 import ./flow { Flow, goods_are_conserved, solve }
-import ./fraction { Fraction, divide_exactly }
+import ./fraction { Fraction }
+import ./full_belt
 import ./mergers { MergerLimit }
-import ./network { Belt, Capacity, Kind, Machine, Network }
+import ./network { Capacity, Network }
+import ./plain_tree
 import ./ratio { Ratio }
 import ./tree { Tree, plan }
 
@@ -26,11 +29,6 @@ pub spec fn has_shares(flow: Flow, ratio: Ratio) -> Bool {
   }
 }
 
-// Every belt can carry just this much.
-pub spec fn has_capacity(network: Network, capacity: Capacity) -> Bool {
-  network.capacity == capacity and every belt in network.belts { belt.capacity is none }
-}
-
 // No belt carries more than the input does.
 pub spec fn takes_a_full_belt(flow: Flow) -> Bool {
   every belt in flow.network.belts { flow.sent[belt.from].value() <= flow.supply.value() }
@@ -45,7 +43,7 @@ pub spec fn has_peak(flow: Flow, parts: Int, total: Int) -> Bool {
 
 pub fn build(ratio: Ratio, capacity: Capacity, is_full: Bool, limit: MergerLimit?) -> Design {
   claim has_shares(result.flow, ratio)
-  claim has_capacity(result.flow.network, capacity)
+  claim result.flow.network.has_capacity(capacity)
   claim mergers.all_fit(result.flow.network, limit)
   claim if is_full { takes_a_full_belt(result.flow) }
 
@@ -59,7 +57,9 @@ pub fn build(ratio: Ratio, capacity: Capacity, is_full: Bool, limit: MergerLimit
 
   tree = plan(ratio)
   loop_back = loop_back_for(not tree.spare.is_zero(), is_full)
-  var network = wire(ratio, tree, loop_back, capacity)
+  var draft = plain_tree.wire(ratio, tree)
+  if loop_back == :to_branches { full_belt.rewire(edit draft) }
+  var network = draft.finish(capacity)
   if limit is some(most) { network = chain_mergers(network, most) }
 
   flow = solve(network)
@@ -106,118 +106,4 @@ fn delivers(flow: Flow, ratio: Ratio) -> Bool {
   }
 
   true
-}
-
-// A network that's being wired. A belt that leads nowhere yet is known by the machine it leaves.
-// A machine's belts are printed in the order that they were connected.
-type Draft { machines: List<Machine> = [], belts: List<Belt> = [] }
-  claim every belt in @belts { belt.capacity is none }
-
-fn Draft.add(edit self, kind: Kind, name: Text, sources: [Size]) -> Size {
-  to = @machines.size
-  @machines.push(Machine { name, kind })
-  @connect(sources, to)
-  to
-}
-
-fn Draft.connect(edit self, sources: [Size], to: Size) {
-  for from in sources { @belts.push(Belt { from, to }) }
-}
-
-// Adds a merger only if there are several belts, and returns the belt that's left, if any.
-fn Draft.gather(edit self, name: Text, sources: [Size]) -> List<Size> {
-  if sources.size > 1 { [@add(:merge, name, sources)] } else { sources }
-}
-
-fn Draft.targets_of(self, machine: Size) -> List<Size> {
-  @belts.filter(belt => belt.from == machine).map(belt => belt.to)
-}
-
-fn wire(ratio: Ratio, tree: Tree, loop_back: LoopBack, capacity: Capacity) -> Network {
-  claim has_capacity(result, capacity)
-
-  var draft = Draft {}
-  input = draft.add(:input, "in", [])
-  root = if loop_back == :to_entrance { draft.add(:merge, "entrance", [input]) } else { input }
-
-  var dealt = grow_tree(edit draft, root, tree, loop_back, ratio.parts + [tree.spare])
-  spare = dealt.pop() else panic("no belts were dealt for the spare parts")
-  match loop_back {
-    :nothing | :to_entrance => {
-      draft.connect(spare, root)
-      add_outputs(edit draft, dealt, doubled: none)
-    }
-    :to_branches => {
-      first_splitter = draft.targets_of(root)[0]
-      returned = draft.gather("back", spare)
-      spread = draft.add(:split, "spread", returned)
-      add_outputs(edit draft, dealt, doubled: first_splitter)
-      for target in draft.targets_of(first_splitter) { draft.connect([spread], target) }
-    }
-  }
-
-  Network(draft.machines, draft.belts.sorted_by(belt => belt.from), capacity) catch _ {
-    panic("the tree isn't a legal network")
-  }
-}
-
-// Adds the splitters a row at a time, and returns the belts that each destination is dealt.
-fn grow_tree(
-  edit draft: Draft,
-  root: Size,
-  tree: Tree,
-  loop_back: LoopBack,
-  take owed: List<Nat>,
-) -> List<List<Size>> {
-  var dealt = List.filled(owed.size, List<Size>())
-  var loose: List<Size> = [root], belt_size = tree.parts, splitter_count = 0
-  deal(edit loose, belt_size, edit owed, edit dealt)
-  for row, ways in tree.rows {
-    is_joined = loop_back == :to_branches and row == 1
-    for source in replace(edit loose, []) {
-      splitter_count += 1
-      feeder = if is_joined { draft.add(:merge, "j{splitter_count}", [source]) } else { source }
-      splitter = draft.add(:split, "s{splitter_count}", [feeder])
-      loose.grow_by(Int(ways), splitter)
-    }
-
-    belt_size = divide_exactly(belt_size, Nat.from_u64(ways))
-    deal(edit loose, belt_size, edit owed, edit dealt)
-  }
-
-  dealt
-}
-
-// Gives each destination as many loose belts as it's still owed in full.
-fn deal(edit loose: List<Size>, belt_size: Nat, edit owed: [Nat], edit dealt: [List<Size>]) {
-  var taken = 0
-  for destination, edit amount in owed {
-    while amount.checked_sub(belt_size) is some(rest) {
-      amount = rest
-      dealt[destination].push(loose[taken])
-      taken += 1
-    }
-  }
-
-  loose.remove_range(0, taken)
-}
-
-// Adds the outputs' mergers, and then the outputs. Each belt from the machine `doubled` is going to
-// have another beside it, so it needs a merger even if it's its output's only belt.
-fn add_outputs(edit draft: Draft, take dealt: List<List<Size>>, doubled: Size?) {
-  var postponed = List<(Size, Size)>()
-  for nth, edit sources in dealt {
-    name = "m{nth + 1}"
-    if sources is [source] and source == doubled {
-      merger = draft.add(:merge, name, [])
-      postponed.push((source, merger))
-      sources = [merger]
-    } else {
-      sources = draft.gather(name, sources)
-    }
-  }
-
-  // These keep the places that belts straight to their outputs would have, at the end of the line.
-  for (source, merger) in postponed { draft.connect([source], merger) }
-  for nth, sources in dealt { _ = draft.add(:output, "out{nth + 1}", sources) }
 }

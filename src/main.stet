@@ -109,7 +109,7 @@ spec fn is_as_asked(flow: Flow, target: Str, how: Build, options: Options) -> Bo
   }
 
   is_right_capacity
-    and construct.has_capacity(flow.network, capacity)
+    and flow.network.has_capacity(capacity)
     and mergers.all_fit(flow.network, options.merger)
     and (not how.full or construct.takes_a_full_belt(flow))
     and every list in how.names {

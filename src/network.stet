@@ -83,6 +83,14 @@ pub fn Network.new(
   Network { machines, belts, input, capacity }
 }
 
+// Puts belts in the order that the printed wiring lists them, which is the order that they have
+// once it's read again. The report's rows and lines follow a network's list of belts, so a built
+// network needs this order for `build` and `check` to print the same report.
+pub fn in_wiring_order(take belts: List<Belt>) -> List<Belt> {
+  belts.sort_by_int(belt => belt.from)
+  belts
+}
+
 // For each machine, the belts that leave it.
 pub fn Network.belts_by_source(self) -> List<List<Belt>> {
   claim result.size == @machines.size
@@ -101,6 +109,11 @@ pub fn Network.belts_taken(self) -> List<Int> {
   var counts = List.filled(@machines.size, 0)
   for belt in @belts { counts[belt.to] += 1 }
   counts
+}
+
+// Every belt can carry just this much.
+pub spec fn Network.has_capacity(self, capacity: Capacity) -> Bool {
+  @capacity == capacity and every belt in @belts { belt.capacity is none }
 }
 
 pub spec fn Network.differs_only_in_names(self, other: Network) -> Bool {

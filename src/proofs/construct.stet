@@ -50,7 +50,7 @@ spec fn just_fills(rate: Fraction, parts: Int, total: Int, capacity: Capacity) -
 }
 
 proof fn peak_sets_the_safe_rate(flow: Flow, parts: Int, total: Int, capacity: Capacity) {
-  require total > 0, has_peak(flow, parts, total), has_capacity(flow.network, capacity)
+  require total > 0, has_peak(flow, parts, total), flow.network.has_capacity(capacity)
   claim if safe_rate(flow) returns some(safe) { just_fills(safe, parts, total, capacity) }
 
   if safe_rate(flow) returns some(safe) {
