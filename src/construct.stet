@@ -68,7 +68,7 @@ pub fn build(ratio: Ratio, capacity: Capacity, is_full: Bool, limit: MergerLimit
     panic("the busiest belt doesn't carry what was planned")
   }
 
-  if limit is some(most) and not mergers.oversized(network, most).is_empty() {
+  if limit is some(most) and not mergers.oversized(flow.network, most).is_empty() {
     panic("a merger still takes too many belts")
   }
 

@@ -55,8 +55,8 @@ spec fn leaving(belts: [Belt], sent: [Nat], machine: Int) -> Int {
   belts.sum(belt => if belt.from == machine { carried(belt, sent) } else { 0 })
 }
 
-pub fn solve(network: Network) -> Flow {
-  claim identical(result.network, network)
+pub fn solve(take network: Network) -> Flow {
+  claim identical(result.network, old network)
 
   trap_of = traps.find(network)
   is_end = List.filled_by(trap_of.size, at => keeps_goods(network, trap_of, at))
@@ -69,10 +69,10 @@ fn keeps_goods(network: Network, trap_of: [Size?], machine: Int) -> Bool {
 }
 
 // Returns none unless these loads are steady.
-fn checked(network: Network, trap_of: [Size?], sent: [Nat]) -> Flow? {
+fn checked(take network: Network, trap_of: [Size?], sent: [Nat]) -> Flow? {
   proved require traps.is_sealed(network, trap_of), traps.are_loops(network, trap_of)
   require sent.size == network.machines.size
-  claim if result is some(flow) { identical(flow.network, network) }
+  claim if result is some(flow) { identical(flow.network, old network) }
 
   supply = sent[network.input]
   if supply.is_zero() or not is_all_fed(network, sent) { return none }
