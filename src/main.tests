@@ -1,8 +1,7 @@
 // These tests run the real main on a simulated machine.
 import server/scenarios { CommandResult, run_command, write_file }
-import ./samples { Sketch, sketched }
 
-const halves = """
+pub const halves = """
   capacity 60
   input ore -> gate
   merge gate -> fork
@@ -12,7 +11,7 @@ const halves = """
 
   """
 
-const halves_report = """
+pub const halves_report = """
   Wiring
     capacity 60
     input ore -> gate
@@ -38,30 +37,12 @@ const halves_report = """
 
   """
 
-fn with_tool(scene: fn()) {
+pub fn with_tool(scene: fn()) {
   scenarios.run(main, autostart: false, files: [("halves", halves)], scene)
 }
 
-fn refused(message: Str) -> CommandResult {
+pub fn refused(message: Str) -> CommandResult {
   CommandResult { exit_code: 2, stderr: "conveyor: {message}\n" }
-}
-
-test "check reads a file or standard input" with scenarios {
-  with_tool(() => {
-    expect run_command("check halves") == CommandResult { stdout: halves_report }
-    expect run_command("check -", input: halves) == run_command("check halves")
-  })
-}
-
-test "check refuses what it can't read" with scenarios {
-  with_tool(() => {
-    write_file("binary", [u8(255)])
-    expect run_command("check binary") == refused("the network isn't UTF-8 text")
-    expect run_command("check nowhere") == refused("\"nowhere\": no such file or folder")
-    expect run_command("check -", input: "") == refused("the network has no input")
-    expect run_command("check -", input: "input a -> b")
-      == refused("line 1: no machine is named 'b'")
-  })
 }
 
 test "a rate that every belt could carry alone still overloads a loop" with scenarios {
@@ -89,47 +70,10 @@ test "--capacity replaces the network's, but not a belt's own" with scenarios {
   })
 }
 
-test "the wiring in a report gives the same report again" (sketch: Sketch) with scenarios {
-  var network = sketched(sketch)
-  with_tool(() => {
-    first = run_command("check - --capacity 50/3", input: wiring.write(network))
-    printed = first.stdout.trim_prefix("Wiring\n").cut_text("\n\n").0
-    expect run_command("check -", input: printed) == first
-
-    network.capacity = Fraction.whole(50).over(Fraction.whole(3))
-    expect first.stdout == report.describe(solve(network), none).text
-  })
-}
-
 test "refuses a rate or a capacity that makes no sense" with scenarios {
   with_tool(() => {
     result = run_command("check halves {each("-c 0", "-c x", "-r -1", "-r 1/0")}")
     expect result.exit_code == 2 and result.stdout == "" and result.stderr.contains("must be")
-  })
-}
-
-test "a jam is reported, and no rate is safe" with scenarios {
-  network = "input a -> s\nsplit s -> b, m\noutput b\nmerge m -> n\nmerge n -> m"
-  with_tool(() => {
-    result = run_command("check -", input: network)
-    expect result.exit_code == 1
-    expect result.stdout.ends_with("""
-      Belts
-        belt    share of input
-        a -> s  1
-        s -> b  1/2
-        s -> m  1/2
-        m -> n  jammed
-        n -> m  jammed
-
-      Outputs
-        output  share of input
-        b       1/2
-
-      Jam: the loop through m, n takes in 1/2 of the input and can never release it.
-      No input rate is safe, because of the jam.
-
-      """)
   })
 }
 
@@ -144,66 +88,6 @@ test "a jam is a failure at any rate, even one that overloads nothing" with scen
       No input rate is safe, because of the jam.
 
       """)
-  })
-}
-
-test "a closed loop that nothing feeds isn't a jam" with scenarios {
-  with_tool(() => {
-    result = run_command("check -", input: "input a -> b\noutput b\nmerge m -> m")
-    expect result.exit_code == 0 and result.stdout.contains("  m -> m  0               0     60\n")
-  })
-}
-
-const two_sevenths = """
-  Ratio 2:5, with 3 splitters and 2 mergers.
-  The tree sends 1 of its 8 equal parts back to the entrance.
-
-  Wiring
-    capacity 60
-    input in -> entrance
-    merge entrance -> s1
-    split s1 -> s2, m2
-    split s2 -> s3, out1
-    split s3 -> entrance, m2
-    merge m2 -> out2
-    output out1
-    output out2
-
-  Belts at an input rate of 52.5
-    belt            share of input  load  capacity
-    in -> entrance  1               52.5  60
-    entrance -> s1  8/7             60    60        full
-    s1 -> s2        4/7             30    60
-    s1 -> m2        4/7             30    60
-    s2 -> s3        2/7             15    60
-    s2 -> out1      2/7             15    60
-    s3 -> entrance  1/7             7.5   60
-    s3 -> m2        1/7             7.5   60
-    m2 -> out2      5/7             37.5  60
-
-  Outputs
-    output  share of input  rate
-    out1    2/7             15
-    out2    5/7             37.5
-
-  Highest safe input rate: 52.5, limited by entrance -> s1.
-
-  """
-
-test "build prints the wiring, the loads and the safe rate" with scenarios {
-  with_tool(() => {
-    expect run_command("build {each("2/7", "2:5", "1:2.5")}")
-      == CommandResult { stdout: two_sevenths }
-  })
-}
-
-test "build loops nothing back if the tree has no spare parts" with scenarios {
-  with_tool(() => {
-    result = run_command("build 1:1:1 --rate 60")
-    expect result.exit_code == 0
-    expect result.stdout.starts_with(
-      "Ratio 1:1:1, with 1 splitter and 0 mergers.\nNothing loops back.\n"
-    )
   })
 }
 
@@ -233,28 +117,10 @@ test "build is safe up to the rate that its capacity allows" (capacity: u8) with
   })
 }
 
-test "build refuses what it can't do" with scenarios {
+test "--wiring is refused with --rate" with scenarios {
   with_tool(() => {
-    expect run_command("build 0:0")
-      == refused("at least one part of the ratio has to be more than 0")
     expect run_command("build 2:5 --wiring --rate 1")
       == refused("--wiring prints no loads, so it can't be used with --rate")
-  })
-}
-
-test "a # in a name doesn't turn a three-way splitter into a two-way one" with scenarios {
-  network = "input in -> s\nsplit s -> left, lab#1, right\noutput left\noutput lab#1\noutput right"
-  with_tool(() => {
-    expect run_command("check -", input: network)
-      == refused("line 2: a name can't have a # in it, and a comment needs a space before its #")
-  })
-}
-
-test "a comment that ends with a lone CR doesn't hide the next line" with scenarios {
-  network = "input a -> b\noutput b # the slow belts\rcapacity 30\n"
-  with_tool(() => {
-    expect run_command("check - --rate 45", input: network)
-      == refused("line 2: a line has to end with LF or CR LF")
   })
 }
 
@@ -881,56 +747,6 @@ test "whatever is joined to -n is its value" with scenarios {
   })
 }
 
-test "check lists two jams, and the outputs that goods still reach" with scenarios {
-  network = """
-    input ore -> s
-    split s -> good, a, t
-    output good
-    merge a -> b
-    merge b -> a
-    split t -> b, stuck
-    merge stuck -> stuck
-
-    """
-
-  stdout = """
-    Wiring
-      capacity 60
-      input ore -> s
-      split s -> good, a, t
-      output good
-      merge a -> b
-      merge b -> a
-      split t -> b, stuck
-      merge stuck -> stuck
-
-    Belts
-      belt            share of input
-      ore -> s        1
-      s -> good       1/3
-      s -> a          1/3
-      s -> t          1/3
-      a -> b          jammed
-      b -> a          jammed
-      t -> b          1/6
-      t -> stuck      1/6
-      stuck -> stuck  jammed
-
-    Outputs
-      output  share of input
-      good    1/3
-
-    Jam: the loop through a, b takes in 1/2 of the input and can never release it.
-    Jam: the loop through stuck takes in 1/6 of the input and can never release it.
-    No input rate is safe, because of the jam.
-
-    """
-
-  with_tool(() => {
-    expect run_command("check -", input: network) == CommandResult { exit_code: 1, stdout }
-  })
-}
-
 test "check keeps a file's order and its belts' own capacities, under --capacity" with scenarios {
   level = """
     # Level 4
@@ -975,62 +791,6 @@ test "check keeps a file's order and its belts' own capacities, under --capacity
   with_tool(() => {
     write_file("level.txt", level.replace("\n", "\r\n"))
     expect run_command("check level.txt --capacity 45") == CommandResult { stdout }
-  })
-}
-
-test "check counts blank lines when it says where a mistake is" with scenarios {
-  network = "input a -> s\n\nsplit s -> m, m, m, m\nmerge m -> b\noutput b\n"
-  with_tool(() => {
-    expect run_command("check -", input: network)
-      == refused("line 3: 's' feeds 4 belts, but a splitter takes one belt and feeds two or three")
-  })
-}
-
-test "build takes whole numbers, decimals and fractions in one ratio" with scenarios {
-  stdout = """
-    Ratio 6:9:2, with 3 splitters and 3 mergers.
-    The tree sends 1 of its 18 equal parts back to the entrance.
-
-    Wiring
-      capacity 45
-      input in -> entrance
-      merge entrance -> s1
-      split s1 -> s2, out2
-      split s2 -> s3, m1, m1
-      split s3 -> entrance, m3, m3
-      merge m1 -> out1
-      merge m3 -> out3
-      output out1
-      output out2
-      output out3
-
-    Belts at an input rate of 42.5
-      belt            share of input  load  capacity
-      in -> entrance  1               42.5  45
-      entrance -> s1  18/17           45    45        full
-      s1 -> s2        9/17            22.5  45
-      s1 -> out2      9/17            22.5  45
-      s2 -> s3        3/17            7.5   45
-      s2 -> m1        3/17            7.5   45
-      s2 -> m1        3/17            7.5   45
-      s3 -> entrance  1/17            2.5   45
-      s3 -> m3        1/17            2.5   45
-      s3 -> m3        1/17            2.5   45
-      m1 -> out1      6/17            15    45
-      m3 -> out3      2/17            5     45
-
-    Outputs
-      output  share of input  rate
-      out1    6/17            15
-      out2    9/17            22.5
-      out3    2/17            5
-
-    Highest safe input rate: 42.5, limited by entrance -> s1.
-
-    """
-
-  with_tool(() => {
-    expect run_command("build 1:1.5:1/3 -c 45") == CommandResult { stdout }
   })
 }
 
