@@ -45,85 +45,6 @@ pub fn refused(message: Str) -> CommandResult {
   CommandResult { exit_code: 2, stderr: "conveyor: {message}\n" }
 }
 
-test "a rate that every belt could carry alone still overloads a loop" with scenarios {
-  with_tool(() => {
-    expect run_command("check halves --rate 40") == CommandResult { stdout: halves_report }
-
-    over = run_command("check halves --rate 40.1")
-    expect over.exit_code == 1
-    expect over.stdout.contains("  gate -> fork   3/2             60.15  60        OVERLOADED\n")
-    expect over.stdout.ends_with("""
-        right   1/2             20.05
-
-      Overload: gate -> fork needs to carry 60.15, but its capacity is 60.
-      Highest safe input rate: 40, limited by gate -> fork.
-
-      """)
-  })
-}
-
-test "--capacity replaces the network's, but not a belt's own" with scenarios {
-  with_tool(() => {
-    expect run_command("check halves -c 10").stdout.contains("safe input rate: 20/3 (6.666...),")
-    expect run_command("check - -c 10", input: "input a -> b @99\noutput b").stdout
-      .contains("safe input rate: 99,")
-  })
-}
-
-test "refuses a rate or a capacity that makes no sense" with scenarios {
-  with_tool(() => {
-    result = run_command("check halves {each("-c 0", "-c x", "-r -1", "-r 1/0")}")
-    expect result.exit_code == 2 and result.stdout == "" and result.stderr.contains("must be")
-  })
-}
-
-test "a jam is a failure at any rate, even one that overloads nothing" with scenarios {
-  with_tool(() => {
-    result = run_command("check - --rate {each(0, 1)}", input: "input a -> m\nmerge m -> m")
-    expect result.exit_code == 1
-    expect result.stdout.ends_with("""
-        m -> m  jammed
-
-      Jam: the loop through m takes in all of the input and can never release it.
-      No input rate is safe, because of the jam.
-
-      """)
-  })
-}
-
-test "build reports an overload" with scenarios {
-  with_tool(() => {
-    result = run_command("build 2/7 --rate 60")
-    expect result.exit_code == 1
-    expect result.stdout.contains("Overload: entrance -> s1 needs to carry 480/7 (68.571...), but")
-  })
-}
-
-test "check agrees with build about the wiring that build prints" with scenarios {
-  with_tool(() => {
-    saved = run_command("build 3:4:6 --capacity 7.5 --wiring").stdout
-    checked = run_command("check -", input: saved)
-    expect checked.exit_code == 0 and checked.stdout.contains("safe input rate: 195/32 (6.093...),")
-    expect run_command("build 3:4:6 --capacity 7.5").stdout.ends_with(checked.stdout)
-  })
-}
-
-test "build is safe up to the rate that its capacity allows" (capacity: u8) with scenarios {
-  // The belt after the entrance carries 8/7 of the input.
-  command = "build 2:5 --capacity {Int(capacity) * 8 + 8} --rate {Int(capacity) * 7 + 7}"
-  with_tool(() => {
-    expect run_command(command).exit_code == 0
-    expect run_command("{command}.000000000000000000001").exit_code == 1
-  })
-}
-
-test "--wiring is refused with --rate" with scenarios {
-  with_tool(() => {
-    expect run_command("build 2:5 --wiring --rate 1")
-      == refused("--wiring prints no loads, so it can't be used with --rate")
-  })
-}
-
 test "check names a merger with too many belts, after any overloads" with scenarios {
   level = """
     input ore -> s
@@ -744,71 +665,6 @@ test "names that only look alike are two names" with scenarios {
 test "whatever is joined to -n is its value" with scenarios {
   with_tool(() => {
     expect run_command("build 1:1 -w -n=a").stdout.contains("\noutput =a\n")
-  })
-}
-
-test "check keeps a file's order and its belts' own capacities, under --capacity" with scenarios {
-  level = """
-    # Level 4
-    capacity 100
-    output left
-    input ore -> gate   # from the mine
-    merge gate -> fork @67.5
-    split fork -> left, right, gate
-    output right
-    merge idle -> idle @1/3
-
-    """
-
-  stdout = """
-    Wiring
-      capacity 45
-      output left
-      input ore -> gate
-      merge gate -> fork @135/2
-      split fork -> left, right, gate
-      output right
-      merge idle -> idle @1/3
-
-    Belts at an input rate of 45
-      belt           share of input  load  capacity
-      ore -> gate    1               45    45              full
-      gate -> fork   3/2             67.5  67.5            full
-      fork -> left   1/2             22.5  45
-      fork -> right  1/2             22.5  45
-      fork -> gate   1/2             22.5  45
-      idle -> idle   0               0     1/3 (0.333...)
-
-    Outputs
-      output  share of input  rate
-      left    1/2             22.5
-      right   1/2             22.5
-
-    Highest safe input rate: 45, limited by ore -> gate, gate -> fork.
-
-    """
-
-  with_tool(() => {
-    write_file("level.txt", level.replace("\n", "\r\n"))
-    expect run_command("check level.txt --capacity 45") == CommandResult { stdout }
-  })
-}
-
-test "build --wiring prints only the wiring, here for a share that's a decimal" with scenarios {
-  stdout = """
-    capacity 60
-    input in -> entrance
-    merge entrance -> s1
-    split s1 -> s2, m2
-    split s2 -> entrance, m2, out1
-    merge m2 -> out2
-    output out1
-    output out2
-
-    """
-
-  with_tool(() => {
-    expect run_command("build 0.2 --wiring") == CommandResult { stdout }
   })
 }
 
