@@ -347,12 +347,10 @@ test "chains are made in the network that --full gives" with scenarios {
   })
 }
 
-test "--full is only for build, and --merger is for both commands" with scenarios {
+test "--full is only for build" with scenarios {
   with_tool(() => {
     result = run_command("check halves --full")
     expect result.exit_code == 2 and result.stdout == "" and result.stderr.contains("--full")
-    expect run_command("build --help").stdout.contains("-f, --full ")
-    expect run_command("{each("build", "check")} --help").stdout.contains("-m, --merger N ")
   })
 }
 
@@ -536,7 +534,6 @@ test "--names is only for build" with scenarios {
   with_tool(() => {
     result = run_command("check - --names gears", input: "input a -> b\noutput b\n")
     expect result.exit_code == 2 and result.stdout == "" and result.stderr.contains("--names")
-    expect run_command("build --help").stdout.contains("-n, --names NAMES ")
   })
 }
 
@@ -615,7 +612,8 @@ test "every name that's typed is on its output, or else the command is refused" 
   })
 }
 
-test "the help doesn't say that --names can be repeated" with scenarios {
+test "the help for build lists its options, and doesn't say that --names can be repeated"
+    with scenarios {
   stdout = """
     usage: conveyor build [options] RATIO
     build a network for a ratio such as 2:5 or 1:2:4, or a share such as 2/7
@@ -634,7 +632,23 @@ test "the help doesn't say that --names can be repeated" with scenarios {
   })
 }
 
-test "of any other repeated option, the last counts" with scenarios {
+test "the help for check lists just the options that it shares with build" with scenarios {
+  stdout = """
+    usage: conveyor check [options] FILE
+    check the network in a file, or - for standard input
+      -r, --rate RATE      show the loads at this input rate, in place of the highest safe one
+      -c, --capacity RATE  what a belt can carry, unless it has its own capacity (default: 60)
+      -m, --merger N       the most belts that a merger can take, 2 or more (default: no limit)
+      -h, --help
+
+    """
+
+  with_tool(() => {
+    expect run_command("check --help") == CommandResult { stdout }
+  })
+}
+
+test "of a repeated --rate, --capacity or --merger, the last counts" with scenarios {
   command = each("build 1/19", "check -")
   option = each("--rate", "--capacity", "--merger")
   input = "input a -> s\nsplit s -> m, m, m\nmerge m -> b\noutput b"
@@ -645,7 +659,8 @@ test "of any other repeated option, the last counts" with scenarios {
   })
 }
 
-test "a repeated flag is harmless, and --names may come between repeats" with scenarios {
+test "a repeated --full or --wiring is harmless, and --names may come between repeats"
+    with scenarios {
   stdout = "capacity 45\ninput in -> s1\nsplit s1 -> gears, plates\noutput gears\noutput plates\n"
   with_tool(() => {
     expect run_command("build 1:1 -c 30 -w -n gears,plates -c 45 -w") == CommandResult { stdout }
