@@ -2,7 +2,7 @@
 import cli
 import io
 import system
-import ./construct
+import ./construct { Design }
 import ./flow { Flow, solve }
 import ./fraction { Fraction }
 import ./mergers { MergerLimit }
@@ -25,14 +25,20 @@ type Command =
   | build(ratio: Text, Build)
   | check(file: cli.FileOrDash)  // check the network in a file, or - for standard input
 
+// The comment beside each field is its help.
 data Build {
-  full: Bool,         // take a full belt, by joining returned goods after the first splitter
-  names: List<Text>,  // name the outputs, in the ratio's order, as in gears,plates
-  wiring: Bool,       // print only the wiring, which check can read
+  full: Bool,  // take a full belt, by joining returned goods after the first splitter
+
+  // There's one list, still unparsed, for each use of --names. Only one use is allowed, but cli
+  // would silently keep the last of several if this weren't a List. As it is one, cli's help says
+  // that the option can be repeated, so print_help takes those words out.
+  name_lists: List<Text>,  // name the outputs, in the ratio's order, as in gears,plates
+
+  wiring: Bool,  // print only the wiring, which check can read
 }
 
 Build is cli.Cli {
-  full as "-f --full", names as "-n --names NAMES", wiring as "-w --wiring"
+  full as "-f --full", name_lists as "-n --names NAMES", wiring as "-w --wiring"
 }
 
 Options is cli.Cli {
@@ -42,6 +48,8 @@ Options is cli.Cli {
   command as "COMMAND"
 }
 
+// The claims give these as the bare numbers that README.md promises. If they used the constants, a
+// slip in one would change its claims too, and would still be proved.
 const unsound_network: u8 = 1
 const bad_input: u8 = 2
 const lost_output: u8 = 3
@@ -94,12 +102,16 @@ fn main() -> u8 {
   }
 }
 
-// cli says that any List can be repeated, but `names` is only one so that a repeat can be refused.
+// Prints cli's help, without the words that are wrong for `name_lists`.
 fn print_help(lines: [LogLine]) -> u8 {
   for line in lines { Console.print("{line}".trim_suffix(" (can be repeated)")) }
   0
 }
 
+// Whether a solved network is all that was typed: it has the capacity, its mergers are within the
+// limit, it takes a full belt if it should, and its outputs have the names and the ratio's shares.
+// It goes by the text of the ratio and of every --names, so it covers reading them too. The 60 is
+// README.md's, and is kept apart from default_capacity for the same reason as the exit codes.
 spec fn is_as_asked(flow: Flow, target: Str, how: Build, options: Options) -> Bool {
   capacity = flow.network.capacity
   is_right_capacity = if options.capacity is some(typed) {
@@ -112,7 +124,7 @@ spec fn is_as_asked(flow: Flow, target: Str, how: Build, options: Options) -> Bo
     and flow.network.has_capacity(capacity)
     and mergers.all_fit(flow.network, options.merger)
     and (not how.full or construct.takes_a_full_belt(flow))
-    and every list in how.names {
+    and every list in how.name_lists {
       any names: List<Text> {
         naming.are_written_as(names, list) and naming.has_names(flow.network, names)
       }
@@ -137,34 +149,59 @@ fn build(target: Str, how: Build, options: Options) -> u8 {
   // It doesn't succeed without printing.
   claim if result == 0 { io.with_stdout returned _ }
 
-  // `names` has a list for each use of the option. A second could be meant to add or to replace.
-  if how.names.size > 1 {
-    return complain(
-      bad_input,
-      "--names was given more than once: put all the names in one list, as in gears,plates",
-    )
+  request = read_request(target, how, options) catch refusal {
+    return complain(bad_input, refusal.message)
+  }
+
+  design = design_for(request) catch problem { return complain(bad_input, about_names(problem)) }
+  if how.wiring { return print(wiring.write(design.flow.network), 0) }
+  print_report(report.describe_design(request.ratio, design, options.rate, options.merger))
+}
+
+// The network that build was asked for.
+type Request {
+  ratio: Ratio,
+  capacity: Capacity,
+  is_full: Bool,
+  limit: MergerLimit?,
+  names: List<Text>,
+}
+
+type Refusal { message: Text }
+
+// Refuses all that can be seen to be wrong before anything is built.
+fn read_request(target: Str, how: Build, options: Options) -> Request {
+  // A second list could be meant to add names or to replace them.
+  if how.name_lists.size > 1 {
+    fail Refusal {
+      message: "--names was given more than once: put all the names in one list, as in gears,plates",
+    }
   }
 
   if how.wiring and options.rate is not none {
-    return complain(bad_input, "--wiring prints no loads, so it can't be used with --rate")
+    fail Refusal { message: "--wiring prints no loads, so it can't be used with --rate" }
   }
 
-  wanted = ratio.parse(target) catch problem { return complain(bad_input, problem.message) }
+  wanted = ratio.parse(target) catch problem { fail Refusal { message: problem.message } }
   var names = List<Text>()
-  if how.names is [list] {
-    names = naming.parse(list, wanted.parts.size) catch problem { return refuse_names(problem) }
+  if how.name_lists is [list] {
+    names = naming.parse(list, wanted.parts.size) catch problem {
+      fail Refusal { message: about_names(problem) }
+    }
   }
 
-  var design =
-    construct.build(wanted, options.capacity else default_capacity(), how.full, options.merger)
-  design.flow = naming.apply(take design.flow, names) catch problem { return refuse_names(problem) }
-  if how.wiring { return print(wiring.write(design.flow.network), 0) }
-  print_report(report.describe_design(wanted, design, options.rate, options.merger))
+  capacity = options.capacity else default_capacity()
+  Request { ratio: wanted, capacity, is_full: how.full, limit: options.merger, names }
 }
 
-fn refuse_names(problem: naming.Problem) -> u8 {
-  complain(bad_input, "--names: {problem.message()}")
+// Fails if a name is also another machine's, which only the finished network shows.
+fn design_for(request: Request) -> Design {
+  var design = construct.build(request.ratio, request.capacity, request.is_full, request.limit)
+  design.flow = naming.apply(take design.flow, request.names)
+  design
 }
+
+fn about_names(problem: naming.Problem) -> Text { "--names: {problem.message()}" }
 
 fn check(file: cli.FileOrDash, options: Options) -> u8 {
   // The network that's described is the one that was read, but for any --capacity.
