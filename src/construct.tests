@@ -1,14 +1,9 @@
 import ./capacity { safe_rate }
 import ./fraction { Fraction }
 import ./model
-import ./network { default_capacity }
 import ./ratio
-import ./samples { at_most }
+import ./samples { at_most, built }
 import ./wiring
-
-fn built(text: Str, is_full: Bool = false, limit: MergerLimit? = none) -> Flow {
-  build(ratio.parse(text), default_capacity(), is_full, limit).flow
-}
 
 test "two sevenths loops one eighth back" {
   expect wiring.write(built("2/7").network) == """

@@ -1,6 +1,6 @@
-fn number(text: Str) -> Fraction { Fraction.parse(text) else panic("not a number") }
+import ./samples { Positive }
 
-type Small = u8 where it > 0
+fn number(text: Str) -> Fraction { Fraction.parse(text) else panic("not a number") }
 
 test "reads whole numbers, decimals and fractions, in lowest terms" {
   expect number("60").exact() == "60"
@@ -25,7 +25,7 @@ test "a decimal is exact, or else is cut off and shown beside the fraction" {
   expect number("1/3000").readable() == "1/3000 (0.000...)"
 }
 
-test "arithmetic agrees with Ints" (a: u8, b: Small, c: Small, d: Small) {
+test "arithmetic agrees with Ints" (a: u8, b: Positive, c: Positive, d: Positive) {
   (left, right) = (number("{a}/{b}"), number("{c}/{d}"))
   expect left.plus(right) == number("{Int(a) * d + Int(c) * b}/{Int(b) * d}")
   expect left.times(right) == number("{Int(a) * c}/{Int(b) * d}")
@@ -39,7 +39,7 @@ test "scales by the least common denominator" {
   expect scaled.map(part => "{part}") == ["3", "10", "0", "24"]
 }
 
-test "a decimal that's copied is never above the number" (top: u32, bottom: Small) {
+test "a decimal that's copied is never above the number" (top: u32, bottom: Positive) {
   exact = number("{top}/{bottom}")
   shown = exact.readable()
   thousandths = Int(top) * 1000 / bottom

@@ -1,10 +1,7 @@
-import ./construct
 import ./fraction { Fraction }
 import ./mergers { MergerLimit }
-import ./network { default_capacity }
-import ./ratio
 import ./report
-import ./samples { at_most }
+import ./samples { at_most, built }
 
 test "spaces around a name are dropped, and its case and accents are kept" {
   space = each("", "  ", "\t", "\u{a0}", "\u{3000}")
@@ -26,10 +23,6 @@ test "a name that wiring can't hold is refused" {
   name =
     each("iron plates", "a\u{a0}b", "a\nb", "a@30", "a->b", "lab#1", "#1", "a\u{1b}", "\u{202e}a")
   expect parse("gears,{name}", 2) fails Problem.not_one_word(name)
-}
-
-fn built(text: Str, is_full: Bool = false, limit: MergerLimit? = none) -> Flow {
-  construct.build(ratio.parse(text), default_capacity(), is_full, limit).flow
 }
 
 fn output_names(named: Flow) -> List<Text> {
@@ -70,7 +63,7 @@ test "a name with any character in it is refused, or else check reads it back" (
 
 // A report without its padding, at a rate that overloads some belts.
 fn words_of(solved: Flow) -> List<Text> {
-  report.describe(solved, Fraction.whole(200)).text
+  report.describe(solved, Fraction.whole(200), limit: none).text
     .lines()
     .map(line => line.words().list().join(" "))
 }

@@ -1,3 +1,5 @@
+import ./samples { Positive }
+
 test "a ratio is put in lowest whole terms" {
   expect "{parse("4:10")}" == "2:5"
   expect "{parse("1 : 1.5 : 1/3")}" == "6:9:2"
@@ -27,9 +29,8 @@ test "reading a ratio keeps its proportions" (first: u16, others: List<u16>) {
 }
 
 // A number as it's typed. The decimals have two places.
-type Typed = whole(u8) | decimal(u8, Hundredths) | fraction(u8, Bottom)
+type Typed = whole(u8) | decimal(u8, Hundredths) | fraction(u8, Positive)
 type Hundredths = u8 where it < 100
-type Bottom = u8 where it > 0
 type TypedRatio = List<Typed> where 2 <= it.size <= 5
 
 data Amount { text: Text, top: Int, bottom: Int }

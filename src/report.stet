@@ -24,7 +24,7 @@ pub spec fn is_sound(flow: Flow, asked_rate: Fraction?, limit: MergerLimit?) -> 
 
 // Loads are shown at the rate that was asked for, or else at the highest safe one. With neither,
 // there are only shares.
-pub fn describe(flow: Flow, asked_rate: Fraction?, limit: MergerLimit? = none) -> Report {
+pub fn describe(flow: Flow, asked_rate: Fraction?, limit: MergerLimit?) -> Report {
   claim result.is_sound == is_sound(flow, asked_rate, limit)
 
   safe = safe_rate(flow)

@@ -22,7 +22,7 @@ test "the printed loads balance at every machine" (
 ) {
   network = each(network_of(stations), sketched(sketch))
   rate = rate_of(sevenths)
-  text = describe(solve(network), rate).text
+  text = describe(solve(network), rate, limit: none).text
   belts = rows_of(text, "Belts")
   outputs = rows_of(text, "Outputs")
   expect belts.size == network.belts.size
@@ -61,7 +61,7 @@ test "the remarks and the overloads follow from the printed loads" (
   sevenths: u16,
 ) {
   network = each(network_of(stations), sketched(sketch))
-  found = describe(solve(network), rate_of(sevenths))
+  found = describe(solve(network), rate_of(sevenths), limit: none)
   var overloads = List<Text>()
   for at, row in rows_of(found.text, "Belts") {
     [name, _, load, capacity, ..] = row else continue
@@ -84,7 +84,7 @@ test "the safe rate is limited by just the belts that it fills" (
   sevenths: u16,
 ) {
   flow = solve(each(network_of(stations), sketched(sketch)))
-  text = describe(flow, none).text
+  text = describe(flow, none, limit: none).text
   [rate] = lines_after(text, "Belts at an input rate of ") else {
     expect text.ends_with("can never release it.\nNo input rate is safe, because of the jam.\n")
     return
@@ -97,12 +97,14 @@ test "the safe rate is limited by just the belts that it fills" (
 
   // The rate that's asked for changes the loads, but not the limit.
   last_line = "\nHighest safe input rate: {rate}, limited by {full.join(", ")}.\n"
-  expect text.ends_with(last_line) and describe(flow, rate_of(sevenths)).text.ends_with(last_line)
+  expect text.ends_with(last_line)
+    and describe(flow, rate_of(sevenths), limit: none).text.ends_with(last_line)
 }
 
 test "belts that tie are all named as the limit" {
   network = wiring.parse("input a -> s\nsplit s -> b @30, c @31\noutput b\noutput c")
-  expect describe(solve(network), none).text.ends_with("rate: 60, limited by a -> s, s -> b.\n")
+  expect describe(solve(network), none, limit: none).text
+    .ends_with("rate: 60, limited by a -> s, s -> b.\n")
 }
 
 test "each jam gets a line, which leaves out the loop that only leads to it" {
@@ -117,10 +119,11 @@ test "each jam gets a line, which leaves out the loop that only leads to it" {
     split fork -> u, n
     """)
 
-  expect lines_after(describe(solve(network), none).text, "Jam: the loop through ") == [
-    "alone takes in 1/4 of the input and can never release it.",
-    "u, n, fork takes in 3/4 of the input and can never release it.",
-  ]
+  expect lines_after(describe(solve(network), none, limit: none).text, "Jam: the loop through ")
+    == [
+      "alone takes in 1/4 of the input and can never release it.",
+      "u, n, fork takes in 3/4 of the input and can never release it.",
+    ]
 }
 
 test "a limit adds a line for each merger that's over it, and changes nothing else" (
@@ -129,7 +132,7 @@ test "a limit adds a line for each merger that's over it, and changes nothing el
   sevenths: u16,
 ) {
   flow = solve(each(network_of(stations), sketched(sketch)))
-  plain = describe(flow, rate_of(sevenths))
+  plain = describe(flow, rate_of(sevenths), limit: none)
   belts = rows_of(plain.text, "Belts")
   for most in 2..=5 {
     var lines = plain.text.lines().map(line => "{line}\n"), is_sound = plain.is_sound

@@ -1,15 +1,23 @@
-// Turns generated values into networks of any legal shape, for the other modules' tests.
+// Networks for the other modules' tests: built for a ratio, or of any legal shape from generated
+// values.
 import big { Nat }
+import ./construct
+import ./flow { Flow }
 import ./fraction { Fraction }
 import ./mergers { MergerLimit }
-import ./network { Belt, Capacity, Kind, Machine, Network }
+import ./network { Belt, Capacity, Kind, Machine, Network, default_capacity }
+import ./ratio
 import ./wiring
 
 pub type Place = u8 where it < 8
-pub type Limit = u8 where it > 0
+pub type Positive = u8 where it > 0
 
 // Each station begins with a merger, so that any number of belts may lead to it.
-pub type Station = exit | pass(Place, Limit) | halve(Place, Place) | third(Place, Place, Place)
+pub type Station =
+  | exit
+  | pass(Place, capacity_in_thirds: Positive)
+  | halve(Place, Place)
+  | third(Place, Place, Place)
 
 pub type Stations = List<Station> where 1 <= it.size <= 8
 
@@ -19,7 +27,7 @@ pub fn network_of(stations: Stations) -> Network {
   for at, station in stations {
     text.add(match station {
       :exit => "merge m{at} -> o{at}\noutput o{at}\n"
-      :pass(a, limit) => "merge m{at} -> m{a % count} @{limit}/3\n"
+      :pass(a, thirds) => "merge m{at} -> m{a % count} @{thirds}/3\n"
       :halve(a, b) => "merge m{at} -> s{at}\nsplit s{at} -> m{a % count}, m{b % count}\n"
       :third(a, b, c) => {
         "merge m{at} -> s{at}\nsplit s{at} -> m{a % count}, m{b % count}, m{c % count}\n"
@@ -36,7 +44,7 @@ pub data Sketch { capacity: Amount, input_at: Place, input: Link, parts: Parts, 
 pub type Parts = List<Part> where it.size <= 7
 pub type Part = output | merge(Link) | halve(Link, Link) | third(Link, Link, Link)
 pub data Link { to: Place, capacity: Amount? }
-pub type Amount = usual | small(Limit, Limit) | huge(u64, u64)
+pub type Amount = usual | small(Positive, Positive) | huge(u64, u64)
 
 // Legal names that look like the wiring's own words, numbers or arrows, or like one another.
 const odd_names: List<Text> = [
@@ -85,6 +93,10 @@ fn capacity_of(amount: Amount) -> Capacity {
 fn beyond_u64(number: u64) -> Nat { Nat.from_u64(number).shl(64).add(Nat.from_u64(1)) }
 
 pub fn at_most(belts: Int) -> MergerLimit { MergerLimit.parse("{belts}") else panic("not a limit") }
+
+pub fn built(text: Str, is_full: Bool = false, limit: MergerLimit? = none) -> Flow {
+  construct.build(ratio.parse(text), default_capacity(), is_full, limit).flow
+}
 
 // The machines that goods at `start` can get to, including itself.
 pub fn reached_from(network: Network, start: Int) -> Set<Int> {

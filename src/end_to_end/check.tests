@@ -57,7 +57,7 @@ test "check gives the same report for the wiring in its report" (sketch: Sketch)
     expect run_command("check -", input: printed) == first
 
     network.capacity = Fraction.whole(50).over(Fraction.whole(3))
-    expect first.stdout == report.describe(solve(network), none).text
+    expect first.stdout == report.describe(solve(network), none, limit: none).text
   })
 }
 
