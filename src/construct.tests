@@ -99,9 +99,9 @@ test "every small ratio of three is delivered" {
   }
 }
 
-type Parts = List<u32> where 1 <= it.size <= 6
+type LargeParts = List<u32> where 1 <= it.size <= 6
 
-test "any ratio is delivered" (others: Parts, last: u32) {
+test "any ratio is delivered" (others: LargeParts, last: u32) {
   expect_good_networks(others.map(part => Int(part)) + [Int(last) + 1])
 }
 

@@ -1,7 +1,7 @@
 import ./samples { Stations, network_of, reached_from }
 import ./wiring
 
-const halves = "input a -> m\nmerge m -> s\nsplit s -> b, c, m\noutput b\noutput c"
+const one_third_returns = "input a -> m\nmerge m -> s\nsplit s -> b, c, m\noutput b\noutput c"
 
 fn belt_shares(text: Str) -> List<Text> {
   flow = solve(wiring.parse(text))
@@ -9,7 +9,7 @@ fn belt_shares(text: Str) -> List<Text> {
 }
 
 test "a belt's load counts the goods that come round again" {
-  expect belt_shares(halves) == ["1", "3/2", "1/2", "1/2", "1/2"]
+  expect belt_shares(one_third_returns) == ["1", "3/2", "1/2", "1/2", "1/2"]
   expect belt_shares("input a -> m\nmerge m -> s\nsplit s -> m, m, b\noutput b")
     == ["1", "3", "1", "1", "1"]
 }
@@ -26,7 +26,7 @@ test "loads stay exact far beyond an Int" {
 }
 
 test "the check refuses loads that aren't steady" {
-  network = wiring.parse(halves)
+  network = wiring.parse(one_third_returns)
   trap_of = traps.find(network)
   expect checked(network, trap_of, [2, 3, 1, 0, 0].map(n => Nat.from_u64(u64(n)))) is not none
 

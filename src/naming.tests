@@ -68,10 +68,10 @@ fn words_of(solved: Flow) -> List<Text> {
     .map(line => line.words().list().join(" "))
 }
 
-type Parts = List<u8> where 1 <= it.size <= 5
+type SmallParts = List<u8> where 1 <= it.size <= 5
 
 test "naming is the same as replacing the usual names by hand" (
-  others: Parts,
+  others: SmallParts,
   last: u8,
   is_full: Bool,
   is_chained: Bool,

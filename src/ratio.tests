@@ -29,21 +29,22 @@ test "reading a ratio keeps its proportions" (first: u16, others: List<u16>) {
 }
 
 // A number as it's typed. The decimals have two places.
-type Typed = whole(u8) | decimal(u8, Hundredths) | fraction(u8, Positive)
+type TypedNumber = whole(u8) | decimal(u8, Hundredths) | fraction(u8, Positive)
 type Hundredths = u8 where it < 100
-type TypedRatio = List<Typed> where 2 <= it.size <= 5
+type TypedRatio = List<TypedNumber> where 2 <= it.size <= 5
 
-data Amount { text: Text, top: Int, bottom: Int }
+// A typed number's text, and the fraction that it stands for.
+data Reading { text: Text, top: Int, bottom: Int }
 
-fn amount_of(number: Typed) -> Amount {
+fn reading_of(number: TypedNumber) -> Reading {
   match number {
-    :whole(top) => Amount { text: "{top}", top, bottom: 1 }
-    :decimal(units, hundredths) => Amount {
+    :whole(top) => Reading { text: "{top}", top, bottom: 1 }
+    :decimal(units, hundredths) => Reading {
       text: "{units}.{Int(hundredths).zero_pad(2)}",
       top: Int(units) * 100 + hundredths,
       bottom: 100,
     }
-    :fraction(top, bottom) => Amount { text: "{top}/{bottom}", top, bottom }
+    :fraction(top, bottom) => Reading { text: "{top}/{bottom}", top, bottom }
   }
 }
 
@@ -54,20 +55,21 @@ fn lowest_terms(numbers: [Int]) -> Text {
 }
 
 test "whole numbers, decimals and fractions can be mixed" (numbers: TypedRatio) {
-  amounts = numbers.map(number => amount_of(number))
-  text = amounts.map(amount => amount.text).join(":")
-  if amounts.all(amount => amount.top == 0) {
+  readings = numbers.map(number => reading_of(number))
+  text = readings.map(reading => reading.text).join(":")
+  if readings.all(reading => reading.top == 0) {
     expect parse(text) fails :all_zero
     return
   }
 
   var scale = 1
-  for amount in amounts { scale *= amount.bottom }
-  expect "{parse(text)}" == lowest_terms(amounts.map(amount => amount.top * scale / amount.bottom))
+  for reading in readings { scale *= reading.bottom }
+  expect "{parse(text)}"
+    == lowest_terms(readings.map(reading => reading.top * scale / reading.bottom))
 }
 
-test "any lone share up to 1 is set against the rest" (number: Typed) {
-  share = amount_of(number)
+test "any lone share up to 1 is set against the rest" (number: TypedNumber) {
+  share = reading_of(number)
   if share.top > share.bottom {
     expect parse(share.text) fails :above_one
   } else {

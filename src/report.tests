@@ -11,9 +11,9 @@ fn rows_of(report: Str, title: Str) -> List<List<Text>> {
 }
 
 // Reads "52.5", or the fraction in "2/3 (0.666...)".
-fn number(cell: Str) -> Fraction { Fraction.parse(cell.cut(' ').0) else panic("not a number") }
+fn number_in(cell: Str) -> Fraction { Fraction.parse(cell.cut(' ').0) else panic("not a number") }
 
-fn rate_of(sevenths: u16) -> Fraction { number("{sevenths}/7") }
+fn rate_of(sevenths: u16) -> Fraction { number_in("{sevenths}/7") }
 
 test "the printed loads balance at every machine" (
   stations: Stations,
@@ -33,19 +33,19 @@ test "the printed loads balance at every machine" (
     var arriving = if machine.kind == :input { rate } else { Fraction.whole(0) }
     for row in belts {
       if row[0].ends_with(" -> {machine.name}") and row[1] != "jammed" {
-        arriving = arriving.plus(number(row[2]))
+        arriving = arriving.plus(number_in(row[2]))
       }
     }
 
     leaving = belts.filter(row => row[0].starts_with("{machine.name} -> "))
     for row in leaving {
       if row[1] == "jammed" { continue }
-      expect number(row[2]).times(Fraction.whole(u64(leaving.size))) == arriving
-      expect number(row[1]).times(rate) == number(row[2])
+      expect number_in(row[2]).times(Fraction.whole(u64(leaving.size))) == arriving
+      expect number_in(row[1]).times(rate) == number_in(row[2])
     }
 
     if outputs.first_where(row => row[0] == machine.name) is some(row) {
-      expect number(row[2]) == arriving and number(row[1]).times(rate) == arriving
+      expect number_in(row[2]) == arriving and number_in(row[1]).times(rate) == arriving
     }
   }
 }
@@ -65,8 +65,8 @@ test "the remarks and the overloads follow from the printed loads" (
   var overloads = List<Text>()
   for at, row in rows_of(found.text, "Belts") {
     [name, _, load, capacity, ..] = row else continue
-    expect number(capacity) == (network.belts[at].capacity else network.capacity)
-    if number(load).is_above(number(capacity)) {
+    expect number_in(capacity) == (network.belts[at].capacity else network.capacity)
+    if number_in(load).is_above(number_in(capacity)) {
       expect row[4..] == ["OVERLOADED"]
       overloads.push("{name} needs to carry {load}, but its capacity is {capacity}.")
     } else {
@@ -91,7 +91,7 @@ test "the safe rate is limited by just the belts that it fills" (
   }
 
   belts = rows_of(text, "Belts")
-  expect belts.all(row => not number(row[2]).is_above(number(row[3])))
+  expect belts.all(row => not number_in(row[2]).is_above(number_in(row[3])))
   full = belts.filter(row => row[2] == row[3]).map(row => row[0])
   expect full.size > 0
 

@@ -40,11 +40,24 @@ pub fn network_of(stations: Stations) -> Network {
 
 // A network that's made without the parser. Unlike with Stations, any belt may have a capacity of
 // its own, splitters may feed one another, and the input may be anywhere in the list.
-pub data Sketch { capacity: Amount, input_at: Place, input: Link, parts: Parts, names: u8 }
-pub type Parts = List<Part> where it.size <= 7
-pub type Part = output | merge(Link) | halve(Link, Link) | third(Link, Link, Link)
-pub data Link { to: Place, capacity: Amount? }
-pub type Amount = usual | small(Positive, Positive) | huge(u64, u64)
+pub data Sketch {
+  capacity: SketchedCapacity,
+  input_at: Place,
+  input: SketchedBelt,
+  machines: SketchedMachines,
+  names: u8,
+}
+
+pub type SketchedMachines = List<SketchedMachine> where it.size <= 7
+
+pub type SketchedMachine =
+  | output
+  | merge(SketchedBelt)
+  | halve(SketchedBelt, SketchedBelt)
+  | third(SketchedBelt, SketchedBelt, SketchedBelt)
+
+pub data SketchedBelt { to: Place, capacity: SketchedCapacity? }
+pub type SketchedCapacity = usual | small(Positive, Positive) | huge(u64, u64)
 
 // Legal names that look like the wiring's own words, numbers or arrows, or like one another.
 const odd_names: List<Text> = [
@@ -53,28 +66,28 @@ const odd_names: List<Text> = [
 
 pub fn sketched(sketch: Sketch) -> Network {
   // There's always a merger, for the belts that no other machine has room for.
-  var plans = sketch.parts.map(part => plan_of(part))
+  var plans = sketch.machines.map(machine => plan_of(machine))
   if plans.all(plan => plan.0 != :merge) { plans.push(plan_of(:merge(sketch.input))) }
   plans.insert(sketch.input_at % (plans.size + 1), (:input, [sketch.input]))
 
   var machines = List<Machine>(), belts = List<Belt>()
-  for from, (kind, links) in plans {
+  for from, (kind, feeds) in plans {
     machines.push(Machine { name: odd_names[(from + sketch.names) % odd_names.size], kind })
-    for link in links {
-      var to = link.to % plans.size
+    for feed in feeds {
+      var to = feed.to % plans.size
       while plans[to].0 == :input or (plans[to].0 != :merge and belts.any(belt => belt.to == to)) {
         to = (to + 1) % plans.size
       }
 
-      belts.push(Belt { from, to, capacity: link.capacity.map(amount => capacity_of(amount)) })
+      belts.push(Belt { from, to, capacity: feed.capacity.map(capacity => capacity_of(capacity)) })
     }
   }
 
   Network(machines, belts, capacity_of(sketch.capacity))
 }
 
-fn plan_of(part: Part) -> (Kind, List<Link>) {
-  match part {
+fn plan_of(machine: SketchedMachine) -> (Kind, List<SketchedBelt>) {
+  match machine {
     :output => (:output, [])
     :merge(a) => (:merge, [a])
     :halve(a, b) => (:split, [a, b])
@@ -82,8 +95,8 @@ fn plan_of(part: Part) -> (Kind, List<Link>) {
   }
 }
 
-fn capacity_of(amount: Amount) -> Capacity {
-  match amount {
+fn capacity_of(capacity: SketchedCapacity) -> Capacity {
+  match capacity {
     :usual => Fraction.whole(60)
     :small(top, bottom) => Fraction(Nat.from_u64(top), Nat.from_u64(bottom))
     :huge(top, bottom) => Fraction(beyond_u64(top), beyond_u64(bottom))

@@ -83,11 +83,11 @@ fn best_order(owed: [Nat], size: Nat, edit known: Map<List<u64>, Order>) -> Orde
 }
 
 // A huge part is written with the digits of both numbers.
-type Part = small(u8) | large(u64) | huge(u64, u64)
-type Parts = List<Part> where 1 <= it.size <= 6
+type PartOfAnySize = small(u8) | large(u64) | huge(u64, u64)
+type MixedParts = List<PartOfAnySize> where 1 <= it.size <= 6
 
 test "the rows are those that a plain search finds, for parts of any size" (
-  others: Parts,
+  others: MixedParts,
   last: u8,
 ) {
   parts: List<Text> = others.map(part => match part {

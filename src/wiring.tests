@@ -1,6 +1,6 @@
 import ./samples { Sketch, sketched }
 
-const halves = """
+const with_capacities = """
   capacity 15/2
   input ore -> gate
   merge gate -> fork @120
@@ -16,7 +16,7 @@ fn refusal(text: Str) -> Text {
   "accepted"
 }
 
-test "writes what it read" { expect write(parse(halves)) == halves }
+test "writes what it read" { expect write(parse(with_capacities)) == with_capacities }
 
 test "any network reads back with the same machines, belts and capacities" (sketch: Sketch) {
   network = sketched(sketch)
@@ -82,7 +82,7 @@ test "a splitter takes one belt and feeds two or three" {
 }
 
 test "damaged text is refused, or else reads back the same" (position: u8, byte: u8) {
-  var bytes = copy halves.bytes
+  var bytes = copy with_capacities.bytes
   bytes[Int(position) % bytes.size] = byte
   network = parse(bytes.utf8_lossy()) catch _ { return }
   expect write(parse(write(network))) == write(network)

@@ -252,7 +252,7 @@ test "--names puts every typed name on its output, or else the command is refuse
 
     outputs = result.stdout.lines().filter_map(line => line.trim().strip_prefix("output "))
     for place, typed in options {
-      :names(count) = typed.setting else continue
+      :names(count) = typed.option else continue
       for nth, name in names_at(place, count) { expect outputs[nth] == name }
     }
   })
