@@ -1,6 +1,6 @@
 // What a flow asks of its belts at a given input rate, and the highest rate that they can bear.
 import ./flow { Flow }
-import ./fraction { Fraction }
+import ./fraction { Fraction, is_higher }
 import ./network { Belt }
 
 // The belt's load, which is rate * sent / supply, less its capacity. The denominators are
@@ -17,10 +17,6 @@ pub spec fn overloads(flow: Flow, belt: Belt, rate: Fraction) -> Bool {
 }
 
 pub spec fn fills(flow: Flow, belt: Belt, rate: Fraction) -> Bool { excess(flow, belt, rate) == 0 }
-
-spec fn is_higher(rate: Fraction, other: Fraction) -> Bool {
-  rate.top.value() * other.bottom.value() > other.top.value() * rate.bottom.value()
-}
 
 pub type Strain = within | full | overloaded
 

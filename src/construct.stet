@@ -6,7 +6,7 @@ import big { Nat }
 import ./capacity { fills, overloads, safe_rate }
 import ./chains { chain_mergers }
 import ./flow { Flow, goods_are_conserved, solve }
-import ./fraction { Fraction }
+import ./fraction { Fraction, is_same_number }
 import ./full_belt
 import ./mergers { MergerLimit }
 import ./network { Capacity, Network }
@@ -21,8 +21,7 @@ pub data Design { tree: Tree, loop_back: LoopBack, flow: Flow }
 
 // There's an output for each part of the ratio, in order, and it gets part / total of the input.
 pub spec fn has_shares(flow: Flow, ratio: Ratio) -> Bool {
-  outputs =
-    range_list(0, flow.received.size).filter(at => flow.network.machines[at].kind == :output)
+  outputs = flow.network.positions_of(:output)
   outputs.size == ratio.parts.size and every nth, output in outputs {
     flow.received[output].value() * ratio.total.value()
       == ratio.parts[nth].value() * flow.supply.value()

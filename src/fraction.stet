@@ -11,6 +11,14 @@ pub spec fn Fraction.equals(self, top: Int, bottom: Int) -> Bool {
   bottom > 0 and @top.value() * bottom == top * @bottom.value()
 }
 
+pub spec fn is_same_number(a: Fraction, b: Fraction) -> Bool {
+  a.equals(b.top.value(), b.bottom.value())
+}
+
+pub spec fn is_higher(a: Fraction, b: Fraction) -> Bool {
+  a.top.value() * b.bottom.value() > b.top.value() * a.bottom.value()
+}
+
 pub fn Fraction.new(top: Nat, bottom: Nat) -> Fraction {
   require not bottom.is_zero()
   claim result.equals(top.value(), bottom.value())
@@ -42,7 +50,7 @@ pub fn Fraction.over(self, divisor: Fraction) -> Fraction {
 }
 
 pub fn Fraction.is_above(self, other: Fraction) -> Bool {
-  claim result == (@top.value() * other.bottom.value() > other.top.value() * @bottom.value())
+  claim result == is_higher(self, other)
 
   @top.mul(other.bottom).compare(other.top.mul(@bottom)) > 0
 }

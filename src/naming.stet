@@ -5,6 +5,7 @@ import unicode
 import ./capacity { overloads, safe_rate }
 import ./construct { has_shares }
 import ./flow { Flow }
+import ./fraction { is_same_number }
 import ./network { Kind, Network }
 import ./ratio { Ratio }
 import ./wiring
@@ -48,7 +49,7 @@ pub fn parse(list: Str, outputs: Int) -> List<Text> {
 
 // The first outputs have these names, in order.
 pub spec fn has_names(network: Network, names: [Text]) -> Bool {
-  outputs = range_list(0, network.machines.size).filter(at => network.machines[at].kind == :output)
+  outputs = network.positions_of(:output)
   names.size <= outputs.size
     and every nth, name in names { network.machines[outputs[nth]].name == name }
 }

@@ -135,8 +135,12 @@ pub fn Network.rename(edit self, machine: Size, name: Str) { @machines[machine].
 pub fn Network.capacity_of(self, belt: Belt) -> Capacity { belt.capacity else @capacity }
 
 // The positions of the machines of one kind, in order.
+pub spec fn Network.positions_of(self, kind: Kind) -> List<Int> {
+  range_list(0, @machines.size).filter(at => @machines[at].kind == kind)
+}
+
 pub fn Network.all_of(self, kind: Kind) -> List<Size> {
-  claim result == range_list(0, @machines.size).filter(at => @machines[at].kind == kind)
+  claim result == @positions_of(kind)
   claim every nth, at in result {
     every earlier in 0..nth { result[earlier] < at }
   }

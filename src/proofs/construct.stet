@@ -40,10 +40,6 @@ pub proof fn chains_keep_the_safe_rate(
   }
 }
 
-spec fn is_same_number(a: Fraction, b: Fraction) -> Bool {
-  a.equals(b.top.value(), b.bottom.value())
-}
-
 // Whether rate * parts / total is the capacity.
 spec fn just_fills(rate: Fraction, parts: Int, total: Int, capacity: Capacity) -> Bool {
   capacity.equals(rate.top.value() * parts, rate.bottom.value() * total)
@@ -102,8 +98,7 @@ proof fn shares_leave_no_jam(flow: Flow, ratio: Ratio) {
   require has_shares(flow, ratio)
   claim not flow.is_jammed()
 
-  outputs =
-    range_list(0, flow.received.size).filter(at => flow.network.machines[at].kind == :output)
+  outputs = flow.network.positions_of(:output)
   amounts = outputs.map(at => flow.received[at].value())
   sums_keep_proportion(amounts, ratio.total.value(), ratio.parts, flow.supply.value())
   prove amounts.sum() == flow.supply.value()

@@ -5,13 +5,17 @@ pub proof fn names_keep_the_machines(plain: Flow, names: [Text], kind: Kind) {
   claim if apply(plain, names) returns named {
     named.network.all_of(kind) == plain.network.all_of(kind)
   }
+
+  if apply(plain, names) returns named {
+    kinds_keep_their_places(named.network, plain.network, kind)
+  }
 }
 
 pub proof fn names_keep_the_safe_rate(plain: Flow, names: [Text]) {
   claim if apply(plain, names) returns named
       and safe_rate(plain) returns some(plain_rate)
       and safe_rate(named) returns named_rate {
-    named_rate is some(rate) and rate.equals(plain_rate.top.value(), plain_rate.bottom.value())
+    named_rate is some(rate) and is_same_number(rate, plain_rate)
   }
 
   if apply(plain, names) returns named
@@ -25,6 +29,5 @@ pub proof fn names_keep_the_safe_rate(plain: Flow, names: [Text]) {
 
 proof fn kinds_keep_their_places(a: Network, b: Network, kind: Kind) {
   require a.differs_only_in_names(b)
-  claim range_list(0, a.machines.size).filter(at => a.machines[at].kind == kind)
-    == range_list(0, b.machines.size).filter(at => b.machines[at].kind == kind)
+  claim a.positions_of(kind) == b.positions_of(kind)
 }
