@@ -1,9 +1,12 @@
 // Chooses the shape of a splitter tree for a ratio.
 //
 // The tree cuts the flow into equal parts, so their number is a product of twos and threes. The
-// parts that the ratio doesn't need are spare, and go back to the entrance. All the splitters in a
-// row are alike. After each row, every destination takes as many whole belts as it's still owed,
-// and only the other belts are split again, so a branch with one destination is never split.
+// parts that the ratio doesn't need are spare, and loop back: to the entrance, or with --full to
+// the first splitter's branches. The shape is the same either way.
+//
+// All the splitters in a row are alike. After each row, every destination takes as many whole belts
+// as it's still owed, and only the other belts are split again, so a branch with one destination is
+// never split.
 import big { Nat }
 import ./ratio { Ratio }
 
@@ -50,16 +53,7 @@ fn smallest_product_from(least: Nat) -> Factors {
 // How many splitters a row has depends only on the size of the belts that reach it, so the best
 // order is a shortest path through the grid of those sizes.
 fn cheapest_rows(owed: [Nat], factors: Factors) -> List<Ways> {
-  // fewest[threes][twos] is how many splitters it takes from belts of that size on down.
-  var fewest = belts_left(owed, factors)
-  for threes in 0..=factors.threes {
-    for twos in 0..=factors.twos {
-      if best_step(fewest, Factors { twos, threes }) is some(below) {
-        fewest[threes][twos] += below.splitters
-      }
-    }
-  }
-
+  fewest = fewest_splitters(owed, factors)
   var rows = List<Ways>(), size = factors
   while best_step(fewest, size) is some(step) {
     rows.push(step.ways)
@@ -67,6 +61,25 @@ fn cheapest_rows(owed: [Nat], factors: Factors) -> List<Ways> {
   }
 
   rows
+}
+
+// For each size of belt, at [threes][twos], how many splitters it takes from that size on down: one
+// for each belt that's left, and the fewest for the rows below. It works up from single parts, so
+// best_step only reads sizes that are done.
+fn fewest_splitters(owed: [Nat], factors: Factors) -> List<List<Int>> {
+  var fewest = List<List<Int>>()
+
+  // The grid can take gigabytes, so each of its rows is given up once it has been read.
+  for threes, left_by_twos in take belts_left(owed, factors) {
+    fewest.push([])
+    fewest[threes].reserve(left_by_twos.size)
+    for twos, left in left_by_twos {
+      below = best_step(fewest, Factors { twos, threes })?.splitters else 0
+      fewest[threes].push(left + below)
+    }
+  }
+
+  fewest
 }
 
 type Step { ways: Ways, next: Factors, splitters: Int }
@@ -82,6 +95,8 @@ fn best_step(fewest: [List<Int>], size: Factors) -> Step? {
   if size.threes > 0 {
     next = Factors { ..size, threes: size.threes - 1 }
     splitters = fewest[next.threes][next.twos]
+
+    // Halving wins a tie. Either would do as well, but the choice decides the printed wiring.
     if best is some(halving) and halving.splitters <= splitters { return best }
     best = Step { ways: 3, next, splitters }
   }
@@ -102,6 +117,7 @@ fn belts_left(owed: [Nat], factors: Factors) -> List<List<Int>> {
   var whole_belts_owed = copy owed, left = 0
   for _ in 0..=factors.threes {
     var by_twos: List<Int> = [left]
+    by_twos.reserve(factors.twos)
     for twos, taken in count_bits(whole_belts_owed, factors.twos) {
       by_twos.push((by_twos[twos] + taken) / 2)
     }
