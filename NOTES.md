@@ -28,6 +28,7 @@
 - A part of 0 gets an output with no belt. A ratio of all zeros, or a lone share above 1, is refused.
 
 ### `--full` and `--merger`
+- `--full` changes nothing if nothing loops back.
 - With `--full`, `spread` feeds the same machines as `s1`, in the same order. A lone spare belt feeds
   it with no `back`. An output that `s1` fed directly gains a merger.
 - A `j` line comes just before its splitter's. After the tree's last splitter come `back`, `spread`
@@ -36,14 +37,18 @@
   each later one. Its lines are together, and it's made after `--full` has had its effect.
 - A belt that either option redirects keeps its place in its line.
 - `--merger` takes digits alone, of any size. So `3.0`, `6/2` and `+3` are refused.
+- Every belt counts toward a merger's limit, even one that carries nothing or comes from the merger
+  itself.
 
 ### Names
-- A machine's name is one word without `,`, `@`, `>` or `#`, and its case matters, so `ore,Ore` is
-  two names.
+- A machine's name, in a file as in `--names`, is one word without `,`, `@`, `>` or `#`. Its case and
+  accents are kept and matter, so `ore,Ore` is two names. A zero-width space is a character like any
+  other.
+- A part of 0 takes a name like any other, and an output's merger keeps its usual name.
 - No name is reserved, since only those of the finished network have to differ. `out2,out1` is
   allowed, and so is `entrance` if nothing loops back.
-- `--names` drops any kind of space around a name, such as a tab or a no-break space. An empty list,
-  or a comma at either end, counts as an empty name.
+- `--names` drops any kind of space around a name, such as a tab or a no-break space. It refuses more
+  names than outputs, and an empty name, which includes an empty list or a comma at either end.
 - Whatever is joined to `-n` is its value, so `-n=a` gives the name `=a`.
 
 ### Reading a network
