@@ -158,5 +158,7 @@ The proofs are about the numbers that are worked out. These things are **only te
 
 Start at src/main.stet. src/construct.stet runs the steps that build a network, and src/flow.stet
 solves one. Each command and each option has a file of tests in src/end_to_end/, and NOTES.md has
-the detailed rules. A change has to pass `stet prove --thorough` and `stet test --thorough
---scripts`.
+the detailed rules. A change has to pass both of these:
+
+    stet prove --thorough
+    stet test --thorough --scripts

@@ -2,6 +2,7 @@
 import ./mergers { MergerLimit }
 import ./network { Belt, Machine, Network, in_wiring_order }
 
+// The network's belts have to be in the wiring's order, as a finished draft's are.
 pub fn chain_mergers(take network: Network, limit: MergerLimit) -> Network {
   claim result.capacity == (old network).capacity
   claim if every belt in (old network).belts { belt.capacity is none } {
@@ -28,7 +29,7 @@ pub fn chain_mergers(take network: Network, limit: MergerLimit) -> Network {
 
   // In the wiring's order, each belt goes to the first link that has room.
   var taken = List.filled(network.machines.size, 0)
-  for belt in in_wiring_order(network.belts) {
+  for belt in network.belts {
     taken[belt.to] += 1
     to = first_link[belt.to] + links_for(taken[belt.to], most) - 1
     belts.push(Belt { ..belt, from: last_link[belt.from], to })

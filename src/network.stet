@@ -85,7 +85,8 @@ pub fn Network.new(
 
 // Puts belts in the order that the printed wiring lists them, which is the order that they have
 // once it's read again. The report's rows and lines follow a network's list of belts, so a built
-// network needs this order for `build` and `check` to print the same report.
+// network needs this order for `build` and `check` to print the same report. chain_mergers also
+// fills its links in this order.
 pub fn in_wiring_order(take belts: List<Belt>) -> List<Belt> {
   belts.sort_by_int(belt => belt.from)
   belts
